@@ -1,0 +1,3 @@
+# pixelfont
+
+Compiles text sheets of letters, drawn in dots and hashes, into a pixel font.
