@@ -1,0 +1,136 @@
+// A finished letter: its ink, trimmed to a box, and the outline that spacing is worked out from.
+import ./drawing { Drawing, Point }
+
+// The columns of the first and the last ink in a row.
+pub data Span { first: Int, last: Int }
+
+// The box's left edge is x = 0, and its lowest row is y = `bottom`. `outline` has an entry for each
+// row of the box, from the bottom up, which is none if that row has no ink.
+pub type Glyph {
+  pub readonly ink: List<Point>,
+  pub readonly width: Size,
+  pub readonly bottom: Int,
+  pub readonly outline: List<Span?>,
+}
+  // All the ink is inside the box, and inside the outline.
+  claim every p in @ink {
+    0 <= p.x < @width and is_covered(@outline, p.y - @bottom, p.x)
+  }
+  // The outline is no wider than the ink.
+  claim every row, entry in @outline {
+    if entry is some(span) {
+      has_ink(@ink, span.first, @bottom + row) and has_ink(@ink, span.last, @bottom + row)
+    }
+  }
+
+pub spec fn is_covered(outline: [Span?], row: Int, x: Int) -> Bool {
+  0 <= row < outline.size and outline[row] is some(span) and span.first <= x <= span.last
+}
+
+pub spec fn has_ink(ink: [Point], x: Int, y: Int) -> Bool {
+  any p in ink { p.x == x and p.y == y }
+}
+
+// Trims the blank columns and rows from around a drawing. One with no ink, such as the space, keeps
+// the width that it was drawn with.
+pub fn Glyph.new(drawing: Drawing) -> Glyph {
+  // The ink only moves sideways, and all of it by the same amount.
+  claim result.ink.size == drawing.ink.size
+  claim every i, p in drawing.ink.keys() {
+    result.ink[i].y == p.y and result.ink[i].x - result.ink[0].x == p.x - drawing.ink.keys()[0].x
+  }
+
+  drawn = drawing.ink.keys()
+  first = drawn.first() else return Glyph { ink: [], width: drawing.width, bottom: 0, outline: [] }
+
+  var left = first.x, right = first.x, bottom = first.y, top = first.y
+  for at, p in drawn {
+    invariant every q in drawn[..at] { left <= q.x <= right and bottom <= q.y <= top }
+
+    left = min(left, p.x)
+    right = max(right, p.x)
+    bottom = min(bottom, p.y)
+    top = max(top, p.y)
+  }
+
+  ink = drawn.map(p => Point { x: p.x - left, y: p.y })
+  outline = outline_of(ink, bottom, top - bottom + 1)
+  Glyph { ink, width: right - left + 1, bottom, outline }
+}
+
+fn outline_of(ink: [Point], bottom: Int, height: Size) -> List<Span?> {
+  claim every p in ink { is_covered(result, p.y - bottom, p.x) }
+  claim every row, entry in result {
+    if entry is some(span) {
+      has_ink(ink, span.first, bottom + row) and has_ink(ink, span.last, bottom + row)
+    }
+  }
+
+  var outline: List<Span?> = List.filled(height, none)
+  for at, p in ink {
+    invariant every q in ink[..at] { is_covered(outline, q.y - bottom, q.x) }
+    invariant every row, entry in outline {
+      if entry is some(span) {
+        has_ink(ink, span.first, bottom + row) and has_ink(ink, span.last, bottom + row)
+      }
+    }
+
+    span = outline[p.y - bottom] else Span { first: p.x, last: p.x }
+    outline[p.y - bottom] = Span { first: min(span.first, p.x), last: max(span.last, p.x) }
+  }
+
+  outline
+}
+
+pub fn Glyph.height(self) -> Size { @outline.size }
+
+// How far the top of the box is above the baseline.
+pub fn Glyph.top(self) -> Int { @bottom + @height() }
+
+// The box in dots and hashes, from the top row down.
+pub fn Glyph.rows(self) -> List<Text> {
+  paint(@ink, @width, @top(), @height()).map(row => dots_and_hashes(row))
+}
+
+// Returns a grid whose first row is y = top - 1. All the ink has to be inside it.
+pub fn paint(ink: [Point], width: Size, top: Int, height: Size) -> List<List<Bool>> {
+  claim result.size == height and every row in result { row.size == width }
+
+  // A cell is set just where there's ink, and no ink is left off the grid.
+  claim every p in ink {
+    0 <= top - 1 - p.y < height and 0 <= p.x < width and result[top - 1 - p.y][p.x]
+  }
+
+  claim every row in 0..height {
+    every x in 0..width {
+      if result[row][x] { has_ink(ink, x, top - 1 - row) }
+    }
+  }
+
+  var grid = List.filled(height, List.filled(width, false))
+  for at, p in ink {
+    invariant grid.size == height and every row in grid { row.size == width }
+    invariant every q in ink[..at] {
+      0 <= top - 1 - q.y < height and 0 <= q.x < width and grid[top - 1 - q.y][q.x]
+    }
+
+    invariant every row in 0..height {
+      every x in 0..width {
+        if grid[row][x] { has_ink(ink, x, top - 1 - row) }
+      }
+    }
+
+    grid[top - 1 - p.y][p.x] = true
+  }
+
+  grid
+}
+
+pub fn dots_and_hashes(row: [Bool]) -> Text {
+  var text = ""
+  for is_ink in row {
+    text.push(if is_ink { '#' } else { '.' })
+  }
+
+  text
+}
