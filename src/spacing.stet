@@ -1,0 +1,128 @@
+// How closely letters can sit.
+import ./glyph { Glyph }
+
+pub type Pixels = Int where 0 <= it <= 1000
+pub type Gap = Int where 1 <= it <= 1000
+
+// `gap` is the number of blank columns that are kept between two letters' ink. `tuck` is the most
+// that a pair may be closed up by, if the font limits that.
+pub data Spacing { gap: Gap = 1, tuck: Pixels? = none }
+
+// Whether there are at least `gap` blank columns between the two letters' ink, in the same row and
+// in rows that are next to each other, when `right` starts `distance` columns after `left`.
+pub spec fn is_clear(left: Glyph, right: Glyph, distance: Int, gap: Int) -> Bool {
+  every p in left.ink {
+    every q in right.ink {
+      if -1 <= p.y - q.y <= 1 { q.x + distance - p.x > gap }
+    }
+  }
+}
+
+// Whether a pixel of one letter is on or beside a pixel of the other, even diagonally.
+pub spec fn touches(left: Glyph, right: Glyph, distance: Int) -> Bool {
+  any p in left.ink {
+    any q in right.ink { -1 <= p.y - q.y <= 1 and -1 <= q.x + distance - p.x <= 1 }
+  }
+}
+
+// How far the pen moves past a letter, before kerning.
+pub fn Spacing.advance(self, letter: Glyph) -> Int { letter.width + @gap }
+
+// A letter gives up at most half of its advance to each neighbor. Otherwise a narrow one could
+// slide so far under an overhang, as in "T.T", that the letters on either side of it met. A space
+// gives up nothing.
+fn Spacing.max_tuck(self, left: Glyph, right: Glyph) -> Int {
+  if left.ink.is_empty() or right.ink.is_empty() { return 0 }
+  half = min(@advance(left), @advance(right)) / 2
+  min(half, @tuck else half)
+}
+
+// What to add to `left`'s advance when `right` follows it. It's 0 or negative.
+pub fn Spacing.kerning(self, left: Glyph, right: Glyph) -> Int {
+  claim not touches(left, right, @advance(left) + result)
+  claim is_clear(left, right, @advance(left) + result, @gap)
+  claim -@max_tuck(left, right) <= result <= 0
+
+  // One column closer would break the gap or the limit.
+  claim result == -@max_tuck(left, right)
+    or not is_clear(left, right, @advance(left) + result - 1, @gap)
+
+  var tuck = @max_tuck(left, right)
+  for row, entry in left.outline {
+    invariant 0 <= tuck <= @max_tuck(left, right)
+    invariant every p in left.ink {
+      every q in right.ink {
+        if p.y < left.bottom + row and -1 <= p.y - q.y <= 1 { tuck <= left.width - 1 - p.x + q.x }
+      }
+    }
+
+    invariant tuck == @max_tuck(left, right)
+      or not is_clear(left, right, @advance(left) - tuck - 1, @gap)
+
+    span = entry else continue
+    start = first_ink_near(right, left.bottom + row) else continue
+    tuck = min(tuck, left.width - 1 - span.last + start)
+  }
+
+  -tuck
+}
+
+// The leftmost column that has ink in row y, or in the row above or below it.
+fn first_ink_near(letter: Glyph, y: Int) -> Int? {
+  claim every q in letter.ink {
+    if -1 <= y - q.y <= 1 { result is some(x) and x <= q.x }
+  }
+
+  claim if result is some(x) {
+    any q in letter.ink { -1 <= y - q.y <= 1 and q.x == x }
+  }
+
+  row = y - letter.bottom
+  leftmost(first_ink(letter, row - 1), leftmost(first_ink(letter, row), first_ink(letter, row + 1)))
+}
+
+fn first_ink(letter: Glyph, row: Int) -> Int? {
+  entry = try letter.outline.get(row)
+  entry?.first
+}
+
+fn leftmost(a: Int?, b: Int?) -> Int? {
+  if a is some(x) and b is some(y) { min(x, y) } else { a else b }
+}
+
+// The column at which each letter of a line starts.
+pub fn Spacing.positions(self, letters: [Glyph]) -> List<Int> {
+  claim result.size == letters.size
+
+  // No two letters touch, whether they're neighbors or not.
+  claim every j in 0..letters.size {
+    every i in 0..j { not touches(letters[i], letters[j], result[j] - result[i]) }
+  }
+
+  // A game that follows the font description puts them in the same places.
+  claim every i in 1..letters.size {
+    result[i] == result[i - 1] + @advance(letters[i - 1]) + @kerning(letters[i - 1], letters[i])
+  }
+
+  if letters.is_empty() { return [] }
+  var starts: List<Int> = [0]
+  for at in 1..letters.size {
+    invariant starts.size == at
+    invariant every i in 1..at {
+      starts[i] == starts[i - 1] + @advance(letters[i - 1]) + @kerning(letters[i - 1], letters[i])
+    }
+
+    invariant every j in 0..at {
+      every i in 0..j { not touches(letters[i], letters[j], starts[j] - starts[i]) }
+    }
+
+    invariant every i in 0..at - 1 {
+      starts[i] + @advance(letters[i]) <= starts[at - 1] + @advance(letters[at - 1]) / 2
+    }
+
+    previous = letters[at - 1]
+    starts.push(starts[at - 1] + @advance(previous) + @kerning(previous, letters[at]))
+  }
+
+  starts
+}
