@@ -1,8 +1,11 @@
 // How closely letters can sit.
 import ./glyph { Glyph }
 
-pub type Pixels = Int where 0 <= it <= 1000
-pub type Gap = Int where 1 <= it <= 1000
+// The most that a setting can be, which is far beyond any pixel font.
+pub const max_pixels = 1000
+
+pub type Pixels = Int where 0 <= it <= max_pixels
+pub type Gap = Int where 1 <= it <= max_pixels
 
 // `gap` is the number of blank columns that are kept between two letters' ink. `tuck` is the most
 // that a pair may be closed up by, if the font limits that.

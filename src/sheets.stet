@@ -1,0 +1,116 @@
+// Reads the statements in a font's sheets. README.md describes them.
+import ./drawing { Drawing }
+import ./labels
+import ./problem { Problem }
+import ./spacing { Pixels, max_pixels }
+import ./strip { Line }
+
+pub table Setting | least: Int {
+  ascent          | 1
+  descent         | 0
+  gap             | 1
+  tuck            | 0
+}
+
+fn Setting.parse(self, words: [Text]) -> Pixels? {
+  [word] = words else return none
+  value = try Pixels.of(try word.to_int())
+  if value >= @least { value } else { none }
+}
+
+type Keyword = letters | setting(Setting)
+
+fn Keyword.parse(word: Str) -> Keyword? {
+  if word == "letters" { :letters } else { :setting(try Setting.from_name(word)) }
+}
+
+// A value, and where in the sheets it was given.
+pub data Placed<T> { value: T, place: Text }
+
+// All that the sheets say. A statement that has a mistake adds to `problems`.
+pub data Sheets {
+  settings: Map<Setting, Placed<Pixels>> = Map(),
+  letters: Map<Char, Placed<Drawing>> = Map(),
+  problems: List<Problem> = [],
+}
+
+pub fn Sheets.read(edit self, file: Str, text: Str) {
+  for statement in statements(file, text) {
+    @apply(statement) catch problem { @problems.push(problem) }
+  }
+}
+
+// A line, and the rows of drawings below it.
+data Statement { heading: Line, rows: List<Line> = [] }
+
+// A statement runs until a blank line or the next keyword.
+fn statements(file: Str, text: Str) -> List<Statement> {
+  var found = List<Statement>(), is_open = false
+  for index, source in text.lines() {
+    line = Line { place: "{file}:{index + 1}", words: source.words().map(word => "{word}") }
+    if line.words.is_empty() {
+      is_open = false
+    } else if line.words[0].starts_with("//") {
+      continue
+    } else if is_open and Keyword.parse(line.words[0]) is none {
+      found[found.size - 1].rows.push(line)
+    } else {
+      found.push(Statement { heading: line })
+      is_open = true
+    }
+  }
+
+  found
+}
+
+fn Sheets.apply(edit self, statement: Statement) {
+  heading = statement.heading
+  keyword = Keyword.parse(heading.words[0]) else fail unknown_statement(heading)
+  match keyword {
+    :letters => return @add_letters(heading, statement.rows)
+    :setting(setting) => @set(setting, heading)
+  }
+
+  if statement.rows.first() is some(stray) { fail unknown_statement(stray) }
+}
+
+fn unknown_statement(line: Line) -> Problem {
+  if line.words[0].starts_with(".") or line.words[0].starts_with("#") {
+    line.problem("this row has no heading: a strip can't have a blank line in it")
+  } else {
+    line.problem("unknown statement \"{line.words[0]}\"")
+  }
+}
+
+// Several sheets may give a setting, as long as they agree.
+fn Sheets.set(edit self, setting: Setting, line: Line) {
+  value = setting.parse(line.words[1..])
+    else fail line.problem("{setting.name} takes one number, from {setting.least} to {max_pixels}")
+  earlier = @settings.get_or_insert(setting, Placed { value, place: line.place })
+  if earlier.value != value {
+    fail line.problem("{setting.name} is already {earlier.value}, at {earlier.place}")
+  }
+}
+
+fn Sheets.add_letters(edit self, heading: Line, rows: [Line]) {
+  names = heading.words[1..]
+  for at, drawing in strip.cut_letters(heading, names, rows) {
+    character = @new_character(names[at], heading)
+    @letters[character] = Placed { value: drawing, place: heading.place }
+  }
+}
+
+// Reads the label of a character that isn't in the font yet.
+fn Sheets.new_character(self, label: Str, line: Line) -> Char {
+  character = parse_label(label, line)
+  if @letters.get(character)?.place is some(place) {
+    fail line.problem("{labels.show(character)} is already in the font, at {place}")
+  }
+
+  character
+}
+
+fn parse_label(label: Str, line: Line) -> Char {
+  labels.parse(label)
+    else fail line.problem("\"{label}\" isn't one character, a code such as U+00A0, or \"space\"")
+}
