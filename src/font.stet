@@ -1,0 +1,66 @@
+// A whole font, compiled from its sheets.
+import ./glyph { Glyph }
+import ./labels
+import ./problem { Problem, Rejected }
+import ./sheets { Placed, Setting, Sheets }
+import ./spacing { Gap, Pixels, Spacing }
+
+// A line has `ascent` rows above the baseline, and `descent` rows below it.
+pub data Font {
+  ascent: Pixels,
+  descent: Pixels,
+  spacing: Spacing,
+  glyphs: Map<Char, Placed<Glyph>>,
+}
+
+// `name` stands for all the sheets, in a problem that has no line of its own.
+pub fn compile(name: Str, source: Sheets) -> Font {
+  if not source.problems.is_empty() { fail Rejected { problems: source.problems } }
+  ascent = required(name, source, :ascent)
+  descent = required(name, source, :descent)
+  spacing = Spacing {
+    gap: Gap(source.settings.get(:gap)?.value else 1),
+    tuck: source.settings.get(:tuck)?.value,
+  }
+
+  var glyphs = Map<Char, Placed<Glyph>>()
+  for character in source.letters.keys().sorted() {
+    letter = source.letters[character]
+    glyphs[character] = Placed { value: Glyph(letter.value), place: letter.place }
+  }
+
+  Font { ascent, descent, spacing, glyphs }
+}
+
+fn required(name: Str, source: Sheets, setting: Setting) -> Pixels {
+  source.settings.get(setting)?.value else fail Rejected {
+    problems: [Problem { place: name, message: "no sheet gives the font's {setting.name}" }],
+  }
+}
+
+// The characters that don't fit in a line.
+fn Font.too_tall(self) -> List<Char> {
+  claim every character, letter in @glyphs {
+    result.has(character) == any p in letter.value.ink { p.y >= @ascent or p.y < -@descent }
+  }
+
+  @glyphs.keys().filter(character => not @fits(@glyphs[character].value))
+}
+
+fn Font.fits(self, letter: Glyph) -> Bool { letter.ink.all(p => -@descent <= p.y < @ascent) }
+
+// What the artist should look at. The font can still be used.
+pub fn Font.warnings(self) -> List<Problem> { @too_tall().map(character => @overshoot(character)) }
+
+fn Font.overshoot(self, character: Char) -> Problem {
+  letter = @glyphs[character]
+  above = letter.value.top() - @ascent
+  below = -@descent - letter.value.bottom
+  var sides = List<Text>()
+  if above > 0 { sides.push("{above.with_noun("row", "rows")} above") }
+  if below > 0 { sides.push("{below.with_noun("row", "rows")} below") }
+  Problem {
+    place: letter.place,
+    message: "{labels.show(character)} exceeds the line height: {sides.join(" and ")}",
+  }
+}

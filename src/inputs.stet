@@ -1,0 +1,39 @@
+// Reads the files that the command line names.
+import io
+import ./font { Font }
+import ./problem { Problem, Rejected }
+import ./sheets { Sheets }
+
+pub const sheet_extension = ".sheet"
+
+fn rejected(path: Path, message: Str) -> Rejected {
+  Rejected { problems: [Problem { place: "{path}", message }] }
+}
+
+// Reads UTF-8, without its byte-order mark. UTF-16 can pass for UTF-8 that's full of zero bytes.
+pub fn read_text(path: Path) -> Text {
+  contents = io.read(path)
+  if contents.utf8() is some(text) and not contents.has(0) { return text.trim_prefix("\u{feff}") }
+  fail rejected(path, "this isn't UTF-8 text")
+}
+
+// A font is one sheet, or a folder of them.
+pub fn sheet_paths(path: Path) -> List<Path> {
+  if io.stat(path)?.kind != :folder { return [path] }
+  var paths = List<Path>()
+  for name in io.list_names(path) {
+    if name.ends_with(sheet_extension) and not name.starts_with(".") { paths.push("{path}/{name}") }
+  }
+
+  if paths.is_empty() {
+    fail rejected(path, "this folder has no {sheet_extension} files")
+  }
+
+  paths
+}
+
+pub fn read_font(path: Path) -> Font {
+  var source = Sheets {}
+  for sheet in sheet_paths(path) { source.read("{sheet}", read_text(sheet)) }
+  font.compile("{path}", source)
+}

@@ -1,0 +1,116 @@
+// These tests run the real main on a simulated machine.
+import server/scenarios { CommandResult, check_all_or_nothing, read_file, run_command, write_file }
+
+const sheet = """
+  ascent 4
+  descent 1
+  letters T   . space
+          ### . .
+          .#. . .
+          .#. . .
+          .#. # . <
+  """
+
+const described = """
+  \{"line_height":5,"ascent":4,"descent":1,"glyphs":[
+  \{"char":" ","code":32,"advance":2,"top":0,"rows":[],"kerning":\{}},
+  \{"char":".","code":46,"advance":2,"top":1,"rows":["#"],"kerning":\{"T":-1}},
+  \{"char":"T","code":84,"advance":4,"top":4,"rows":["###",".#.",".#.",".#."],"kerning":\{".":-1}}
+  ]}
+
+  """
+
+fn with_tool(scene: fn()) {
+  scenarios.run(main, autostart: false, files: [("font/a.sheet", sheet)], scene)
+}
+
+fn refused(message: Str) -> CommandResult { CommandResult { exit_code: 2, stderr: "{message}\n" } }
+
+test "build prints the description, or saves it" with scenarios {
+  with_tool(() => {
+    expect run_command("build font/a.sheet") == CommandResult { stdout: described }
+    expect run_command("build font -o font.json") == CommandResult {}
+    expect read_file("font.json") == described
+  })
+}
+
+test "a folder's sheets make one font, and its other files are left out" with scenarios {
+  with_tool(() => {
+    write_file("font/b.sheet", "\u{feff}gap 2\ntuck 0\nletters \"\n#.# <\n")
+    write_file("font/._b.sheet", "junk")
+    write_file("font/notes.txt", "junk")
+    result = run_command("build font")
+    expect result.exit_code == 0
+    expect result.stdout.contains(`{"char":"\"","code":34,"advance":5,"top":1,"rows":["#.#"],`)
+    expect result.stdout.count(`"kerning":{}`) == 4
+  })
+}
+
+test "a letter that exceeds the line height is reported, and written whole" with scenarios {
+  with_tool(() => {
+    write_file(
+      "font/b.sheet",
+      """
+        letters | ! , j
+                # # . .
+                # . . #
+                # . . #
+                # . . #
+                # # # # <
+                # . # #
+                # . # .
+                # . . .
+        """,
+    )
+
+    result = run_command("build font")
+    expect result.exit_code == 1
+    expect result.stderr.lines() == [
+      "font/b.sheet:1: ! exceeds the line height: 1 row above",
+      "font/b.sheet:1: , exceeds the line height: 1 row below",
+      "font/b.sheet:1: | exceeds the line height: 1 row above and 2 rows below",
+    ]
+    expect result.stdout.contains(`"top":5,"rows":["#","#","#","#","#","#","#","#"]`)
+  })
+}
+
+test "a mistake in a sheet leaves the last description alone" with scenarios {
+  with_tool(() => {
+    write_file("font.json", "old")
+    write_file("font/b.sheet", "letters T\n# <")
+    expect run_command("build font -o font.json")
+      == refused("font/b.sheet:1: T is already in the font, at font/a.sheet:3")
+    expect read_file("font.json") == "old"
+  })
+}
+
+test "the description never replaces a sheet" with scenarios {
+  with_tool(() => {
+    write_file("a.txt", sheet)
+    expect run_command("build a.txt -o ./a.txt") == refused("./a.txt: --out can't be a sheet")
+    expect run_command("build a.txt -o font/a.sheet")
+      == refused("font/a.sheet: --out can't be a sheet")
+    expect read_file("a.txt") == sheet and read_file("font/a.sheet") == sheet
+  })
+}
+
+test "whatever fails, the description is the old one or the new one" with scenarios {
+  with_tool(() => {
+    write_file("font.json", "old")
+    check_all_or_nothing("build font -o font.json")
+  })
+}
+
+test "a font that can't be read is refused" with scenarios {
+  with_tool(() => {
+    write_file("other/short", "ascent 5")
+    write_file("other/latin1", [0xe9])
+    write_file("other/utf16", ['a', 0])
+    expect run_command("build none") == refused("none: no such file or folder")
+    expect run_command("build other") == refused("other: this folder has no .sheet files")
+    expect run_command("build other/short")
+      == refused("other/short: no sheet gives the font's descent")
+    expect run_command("build other/latin1") == refused("other/latin1: this isn't UTF-8 text")
+    expect run_command("build other/utf16") == refused("other/utf16: this isn't UTF-8 text")
+  })
+}
