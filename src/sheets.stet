@@ -1,5 +1,5 @@
 // Reads the statements in a font's sheets. README.md describes them.
-import ./drawing { Drawing }
+import ./drawing { Accent, Anchor, Drawing }
 import ./labels
 import ./problem { Problem }
 import ./spacing { Pixels, max_pixels }
@@ -18,10 +18,14 @@ fn Setting.parse(self, words: [Text]) -> Pixels? {
   if value >= @least { value } else { none }
 }
 
-type Keyword = letters | setting(Setting)
+type Keyword = letters | accents | setting(Setting)
 
 fn Keyword.parse(word: Str) -> Keyword? {
-  if word == "letters" { :letters } else { :setting(try Setting.from_name(word)) }
+  match word {
+    "letters" => :letters
+    "accents" => :accents
+    else => :setting(try Setting.from_name(word))
+  }
 }
 
 // A value, and where in the sheets it was given.
@@ -31,6 +35,7 @@ pub data Placed<T> { value: T, place: Text }
 pub data Sheets {
   settings: Map<Setting, Placed<Pixels>> = Map(),
   letters: Map<Char, Placed<Drawing>> = Map(),
+  accents: Map<Text, Placed<Accent>> = Map(),
   problems: List<Problem> = [],
 }
 
@@ -68,6 +73,7 @@ fn Sheets.apply(edit self, statement: Statement) {
   keyword = Keyword.parse(heading.words[0]) else fail unknown_statement(heading)
   match keyword {
     :letters => return @add_letters(heading, statement.rows)
+    :accents => return @add_accents(heading, statement.rows)
     :setting(setting) => @set(setting, heading)
   }
 
@@ -97,6 +103,23 @@ fn Sheets.add_letters(edit self, heading: Line, rows: [Line]) {
   for at, drawing in strip.cut_letters(heading, names, rows) {
     character = @new_character(names[at], heading)
     @letters[character] = Placed { value: drawing, place: heading.place }
+  }
+}
+
+fn Sheets.add_accents(edit self, heading: Line, rows: [Line]) {
+  anchor = Anchor.from_name(heading.words.get(1) else "") else {
+    choices = Anchor.all.map(each => "{each.name}").join(", ")
+    fail heading.problem("expected the accents' anchor first, which is one of {choices}")
+  }
+
+  names = heading.words[2..]
+  for at, accent in strip.cut_accents(heading, anchor, names, rows) {
+    name = names[at]
+    if @accents.get(name) is some(earlier) {
+      fail heading.problem("the accent {name} is already drawn, at {earlier.place}")
+    }
+
+    @accents[name] = Placed { value: accent, place: heading.place }
   }
 }
 

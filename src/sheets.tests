@@ -1,3 +1,4 @@
+import ./drawing { Point }
 import ./shapes { drawn }
 
 fn read_sheet(text: Str) -> Sheets {
@@ -40,7 +41,7 @@ test "a strip's mistakes are reported where they are" {
   expect problems_in("letters a\n<") == ["s:2: expected 1 drawing in this row, but found 0"]
   expect problems_in("letters a b\n# #\n# ## <")
     == ["s:3: b is 2 wide in this row, but 1 in its first"]
-  expect problems_in("letters a\n#█ <") == ["s:2: █ isn't a dot or a hash"]
+  expect problems_in("letters a\n#█ <") == ["s:2: █ isn't a dot, a hash, an anchor or a pin"]
   expect problems_in("letters\n# <") == ["s:1: expected a name for each drawing"]
   expect problems_in("letters a") == ["s:1: expected rows of dots and hashes on the next lines"]
   expect problems_in("letters a\n# <\n\n#\n#")
@@ -65,5 +66,40 @@ test "every faulty statement is reported" {
     `s:2: unknown statement "asent"`,
     `s:4: unknown statement "leters"`,
     "s:6: tuck takes one number, from 0 to 1000",
+  ]
+}
+
+test "anchors and pins can be on blank cells or on ink" {
+  sheets = read_sheet("""
+    letters c
+            t.
+            ##
+            #B <
+
+    accents bottom hook tail
+                   +.   .*
+                   #b   #.
+    """)
+
+  letter = sheets.letters['c'].value
+  expect letter.ink == drawn("## ##").ink
+  expect letter.anchors
+    == Map.of_pairs([(Anchor.top, Point { x: 0, y: 2 }), (Anchor.bottom, Point { x: 1, y: 0 })])
+
+  hook = sheets.accents["hook"].value
+  expect (hook.anchor, hook.pin) == (Anchor.bottom, Point { x: 0, y: 0 })
+  expect hook.drawing.ink == drawn("#.", bottom: -1).ink
+  expect hook.drawing.anchors[:bottom] == Point { x: 1, y: -1 }
+  expect sheets.accents["tail"].value.drawing.ink == drawn(".# #.", bottom: -1).ink
+}
+
+test "an accent has one pin and a letter has none, and no anchor is marked twice" {
+  expect problems_in("accents top dot\n#") == ["s:1: dot has no pin: mark one with + or *"]
+  expect problems_in("accents top dot\n*\n+") == ["s:3: dot has two pins"]
+  expect problems_in("letters a\n* <") == ["s:1: a has a pin, but isn't an accent"]
+  expect problems_in("letters a\ntT <") == ["s:2: a has two top anchors"]
+  expect problems_in("accents top dot dot\n* *") == ["s:1: the accent dot is already drawn, at s:1"]
+  expect problems_in(each("accents", "accents dot\n*")) == [
+    "s:1: expected the accents' anchor first, which is one of top, bottom, left, right, middle, ogonek",
   ]
 }

@@ -1,5 +1,5 @@
 // Cuts a strip of drawings, which stand side by side with spaces between them, into single ones.
-import ./drawing { Drawing, Point }
+import ./drawing { Accent, Anchor, Drawing, Point }
 import ./labels
 import ./problem { Problem }
 
@@ -26,7 +26,24 @@ pub fn cut_letters(heading: Line, names: [Text], rows: [Line]) -> List<Drawing> 
     fail second.problem("this strip already has a baseline")
   }
 
-  List.filled_by(names.size, column => cut(rows, column, baseline))
+  List.filled_by(names.size, column => {
+    piece = cut(names[column], rows, column, baseline)
+    if piece.pin is not none {
+      fail heading.problem("{names[column]} has a pin, but isn't an accent")
+    }
+
+    piece.drawing
+  })
+}
+
+// Returns an accent for each name, in order. Its pin sets its height, so it needs no baseline.
+pub fn cut_accents(heading: Line, anchor: Anchor, names: [Text], rows: [Line]) -> List<Accent> {
+  check_shape(heading, names, rows)
+  List.filled_by(names.size, column => {
+    piece = cut(names[column], rows, column, 0)
+    pin = piece.pin else fail heading.problem("{names[column]} has no pin: mark one with + or *")
+    Accent { drawing: piece.drawing, pin, anchor }
+  })
 }
 
 // Checks that there's a rectangle for each name. Otherwise a slip would move ink between letters.
@@ -52,17 +69,46 @@ fn check_shape(heading: Line, names: [Text], rows: [Line]) {
   }
 }
 
-fn cut(rows: [Line], column: Size, baseline: Size) -> Drawing {
-  var drawing = Drawing { ink: Set(), width: rows[0].words[column].char_count() }
+type Mark = anchor(Anchor) | pin
+data Cell { has_ink: Bool, mark: Mark? = none }
+
+fn Cell.parse(symbol: Char) -> Cell? {
+  match symbol {
+    '.' | '#' => Cell { has_ink: symbol == '#' }
+    '+' | '*' => Cell { has_ink: symbol == '*', mark: :pin }
+    else => {
+      anchor = try Anchor.all.first_where(each => each.mark == symbol.lower_ascii())
+      Cell { has_ink: symbol != anchor.mark, mark: :anchor(anchor) }
+    }
+  }
+}
+
+data Piece { drawing: Drawing, pin: Point? = none }
+
+fn cut(name: Str, rows: [Line], column: Size, baseline: Size) -> Piece {
+  var piece = Piece { drawing: Drawing { ink: Set(), width: rows[0].words[column].char_count() } }
   for at, row in rows {
-    for x, cell in row.words[column].char_list() {
-      match cell {
-        '#' => drawing.ink.add(Point { x, y: baseline - at })
-        '.' => {}
-        else => fail row.problem("{labels.show(cell)} isn't a dot or a hash")
+    for x, symbol in row.words[column].char_list() {
+      cell = Cell.parse(symbol)
+        else fail row.problem("{labels.show(symbol)} isn't a dot, a hash, an anchor or a pin")
+      point = Point { x, y: baseline - at }
+      if cell.has_ink { piece.drawing.ink.add(point) }
+      mark = cell.mark else continue
+      match mark {
+        :pin => {
+          if piece.pin is not none { fail row.problem("{name} has two pins") }
+          piece.pin = point
+        }
+        :anchor(anchor) => {
+          if piece.drawing.anchors.has(anchor) {
+            fail row.problem("{name} has two {anchor.name} anchors")
+          }
+
+          piece.drawing.anchors[anchor] = point
+        }
       }
     }
   }
 
-  drawing
+  piece
 }
