@@ -1,0 +1,65 @@
+// Which parts an accented letter is made of.
+import unicode
+import ./labels
+
+// The accents are named, and go on in order. With none, the letter is a copy of its base.
+pub data Recipe { base: Char, accents: List<Text> }
+
+table NamedMark | character: Char {
+  grave         | '\u{300}'
+  acute         | '\u{301}'
+  circumflex    | '\u{302}'
+  tilde         | '\u{303}'
+  macron        | '\u{304}'
+  breve         | '\u{306}'
+  dot_above     | '\u{307}'
+  diaeresis     | '\u{308}'
+  hook_above    | '\u{309}'
+  ring          | '\u{30a}'
+  double_acute  | '\u{30b}'
+  caron         | '\u{30c}'
+  horn          | '\u{31b}'
+  dot_below     | '\u{323}'
+  comma_below   | '\u{326}'
+  cedilla       | '\u{327}'
+  ogonek        | '\u{328}'
+}
+
+fn mark_name(mark: Char) -> Text {
+  named = NamedMark.all.first_where(each => each.character == mark) else return labels.code(mark)
+  named.name
+}
+
+// Gives an accent one name, whether a sheet calls it acute or U+0301.
+pub fn accent_name(word: Str) -> Text {
+  if word.starts_with("U+") and labels.parse(word) is some(mark) { mark_name(mark) } else { word }
+}
+
+fn is_above(mark: Char) -> Bool { mark is '\u{300}'..='\u{314}' }
+
+// An accent above takes the place of the dot. The second of each pair is Cyrillic.
+table without_dot(letter: Char) -> Char {
+  'i' or '\u{456}' => 'ı'
+  'j' or '\u{458}' => 'ȷ'
+  else             => letter
+}
+
+// The recipe that Unicode gives, or none if the character has no parts. It starts from the most
+// complete letter that the font has, so ớ is made from ơ if there is one, and otherwise from o.
+pub fn standard(character: Char, font_has: fn(Char) -> Bool) -> Recipe? {
+  parts = unicode.nfd("{character}").char_list()
+  if parts == [character] { return none }
+
+  for used in reverse 2..=parts.size {
+    start = parts[..used].map(part => "{part}").join("")
+    if unicode.nfc(start).char_list() is [base] and base != character and font_has(base) {
+      return Recipe { base, accents: parts[used..].map(mark => mark_name(mark)) }
+    }
+  }
+
+  marks = parts[1..]
+  Recipe {
+    base: if marks.any(mark => is_above(mark)) { without_dot(parts[0]) } else { parts[0] },
+    accents: marks.map(mark => mark_name(mark)),
+  }
+}
