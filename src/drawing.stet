@@ -20,10 +20,20 @@ pub data Drawing { ink: Set<Point>, width: Size, anchors: Map<Anchor, Point> = M
 // An accent is moved until its `pin` lies on the letter's `anchor`.
 pub data Accent { drawing: Drawing, pin: Point, anchor: Anchor }
 
+// Whether the accent's `cell` lies at `spot`, when its pin is at `target`.
+pub spec fn lands(accent: Accent, cell: Point, target: Point, spot: Point) -> Bool {
+  spot.x - target.x == cell.x - accent.pin.x and spot.y - target.y == cell.y - accent.pin.y
+}
+
+// Whether the letter has every pixel of the accent, with its pin at `target`.
+pub spec fn shows(letter: Drawing, accent: Accent, target: Point) -> Bool {
+  every cell in accent.drawing.ink {
+    any spot in letter.ink { lands(accent, cell, target, spot) }
+  }
+}
+
 // Where one of the accent's cells ends up, when its pin is at `target`.
 fn Accent.move(self, cell: Point, target: Point) -> Point {
-  claim result.x - target.x == cell.x - @pin.x and result.y - target.y == cell.y - @pin.y
-
   Point { x: cell.x - @pin.x + target.x, y: cell.y - @pin.y + target.y }
 }
 
@@ -33,9 +43,9 @@ pub fn Drawing.with_accent(self, accent: Accent) -> Drawing? {
   claim (result is not none) == @anchors.has(accent.anchor)
   claim if result is some(built) and @anchors.get(accent.anchor) is some(target) {
     (every p in @ink { built.ink.has(p) })
-      and (every p in accent.drawing.ink { built.ink.has(accent.move(p, target)) })
+      and shows(built, accent, target)
       and every p in built.ink {
-        @ink.has(p) or any q in accent.drawing.ink { p == accent.move(q, target) }
+        @ink.has(p) or any q in accent.drawing.ink { lands(accent, q, target, p) }
       }
   }
 

@@ -1,4 +1,5 @@
 // A whole font, compiled from its sheets.
+import ./assembly
 import ./glyph { Glyph }
 import ./labels
 import ./problem { Problem, Rejected }
@@ -11,6 +12,7 @@ pub data Font {
   descent: Pixels,
   spacing: Spacing,
   glyphs: Map<Char, Placed<Glyph>>,
+  overlaps: List<Problem>,
 }
 
 // `name` stands for all the sheets, in a problem that has no line of its own.
@@ -23,13 +25,14 @@ pub fn compile(name: Str, source: Sheets) -> Font {
     tuck: source.settings.get(:tuck)?.value,
   }
 
+  composed = assembly.compose_all(source)
   var glyphs = Map<Char, Placed<Glyph>>()
-  for character in source.letters.keys().sorted() {
-    letter = source.letters[character]
+  for character in composed.parts.letters.keys().sorted() {
+    letter = composed.parts.letters[character]
     glyphs[character] = Placed { value: Glyph(letter.value), place: letter.place }
   }
 
-  Font { ascent, descent, spacing, glyphs }
+  Font { ascent, descent, spacing, glyphs, overlaps: composed.warnings }
 }
 
 fn required(name: Str, source: Sheets, setting: Setting) -> Pixels {
@@ -50,7 +53,9 @@ fn Font.too_tall(self) -> List<Char> {
 fn Font.fits(self, letter: Glyph) -> Bool { letter.ink.all(p => -@descent <= p.y < @ascent) }
 
 // What the artist should look at. The font can still be used.
-pub fn Font.warnings(self) -> List<Problem> { @too_tall().map(character => @overshoot(character)) }
+pub fn Font.warnings(self) -> List<Problem> {
+  @too_tall().map(character => @overshoot(character)) + @overlaps
+}
 
 fn Font.overshoot(self, character: Char) -> Problem {
   letter = @glyphs[character]

@@ -2,6 +2,7 @@
 import ./drawing { Accent, Anchor, Drawing }
 import ./labels
 import ./problem { Problem }
+import ./recipes { Recipe }
 import ./spacing { Pixels, max_pixels }
 import ./strip { Line }
 
@@ -18,12 +19,13 @@ fn Setting.parse(self, words: [Text]) -> Pixels? {
   if value >= @least { value } else { none }
 }
 
-type Keyword = letters | accents | setting(Setting)
+type Keyword = letters | accents | compose | setting(Setting)
 
 fn Keyword.parse(word: Str) -> Keyword? {
   match word {
     "letters" => :letters
     "accents" => :accents
+    "compose" => :compose
     else => :setting(try Setting.from_name(word))
   }
 }
@@ -31,11 +33,13 @@ fn Keyword.parse(word: Str) -> Keyword? {
 // A value, and where in the sheets it was given.
 pub data Placed<T> { value: T, place: Text }
 
-// All that the sheets say. A statement that has a mistake adds to `problems`.
+// All that the sheets say. `requests` has the letters to compose, with none where Unicode's recipe
+// is wanted. A statement that has a mistake adds to `problems`.
 pub data Sheets {
   settings: Map<Setting, Placed<Pixels>> = Map(),
   letters: Map<Char, Placed<Drawing>> = Map(),
   accents: Map<Text, Placed<Accent>> = Map(),
+  requests: Map<Char, Placed<Recipe?>> = Map(),
   problems: List<Problem> = [],
 }
 
@@ -43,6 +47,13 @@ pub fn Sheets.read(edit self, file: Str, text: Str) {
   for statement in statements(file, text) {
     @apply(statement) catch problem { @problems.push(problem) }
   }
+}
+
+// Whether the character is drawn, or is to be composed.
+pub fn Sheets.has(self, character: Char) -> Bool { @place_of(character) is not none }
+
+fn Sheets.place_of(self, character: Char) -> Text? {
+  @letters.get(character)?.place else @requests.get(character)?.place
 }
 
 // A line, and the rows of drawings below it.
@@ -74,6 +85,7 @@ fn Sheets.apply(edit self, statement: Statement) {
   match keyword {
     :letters => return @add_letters(heading, statement.rows)
     :accents => return @add_accents(heading, statement.rows)
+    :compose => @add_requests(heading)
     :setting(setting) => @set(setting, heading)
   }
 
@@ -114,7 +126,7 @@ fn Sheets.add_accents(edit self, heading: Line, rows: [Line]) {
 
   names = heading.words[2..]
   for at, accent in strip.cut_accents(heading, anchor, names, rows) {
-    name = names[at]
+    name = recipes.accent_name(names[at])
     if @accents.get(name) is some(earlier) {
       fail heading.problem("the accent {name} is already drawn, at {earlier.place}")
     }
@@ -123,10 +135,39 @@ fn Sheets.add_accents(edit self, heading: Line, rows: [Line]) {
   }
 }
 
+fn Sheets.add_requests(edit self, line: Line) {
+  match line.words[1..] {
+    [] => fail malformed_request(line)
+    [label, "=", ..] => @add_request(label, parse_recipe(line.words[3..], line), line)
+    else => for label in line.words[1..] { @add_request(label, none, line) }
+  }
+}
+
+fn Sheets.add_request(edit self, label: Str, take recipe: Recipe?, line: Line) {
+  character = @new_character(label, line)
+  @requests[character] = Placed { value: recipe, place: line.place }
+}
+
+// Reads a base, and then "+" and a name for each accent.
+fn parse_recipe(words: [Text], line: Line) -> Recipe {
+  base = words.first() else fail malformed_request(line)
+  var accents = List<Text>()
+  for pair in words[1..].chunks(2) {
+    ["+", name] = pair else fail malformed_request(line)
+    accents.push(recipes.accent_name(name))
+  }
+
+  Recipe { base: parse_label(base, line), accents }
+}
+
+fn malformed_request(line: Line) -> Problem {
+  line.problem(`expected letters, as in "compose é ñ", or a recipe, as in "compose ł = l + stroke"`)
+}
+
 // Reads the label of a character that isn't in the font yet.
 fn Sheets.new_character(self, label: Str, line: Line) -> Char {
   character = parse_label(label, line)
-  if @letters.get(character)?.place is some(place) {
+  if @place_of(character) is some(place) {
     fail line.problem("{labels.show(character)} is already in the font, at {place}")
   }
 

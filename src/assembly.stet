@@ -1,0 +1,114 @@
+// Assembles the letters that the sheets ask for from the parts that they draw.
+import ./drawing { Accent, Drawing, Point, shows }
+import ./labels
+import ./problem { Problem, Rejected }
+import ./recipes { Recipe }
+import ./sheets { Placed, Sheets }
+
+// `letters` has those that were drawn, and those that have been assembled so far.
+pub data Parts { letters: Map<Char, Placed<Drawing>>, accents: Map<Text, Placed<Accent>> }
+
+pub type Obstacle =
+  | no_recipe
+  | no_base(Char)
+  | no_accent(Text)
+  | no_anchor(base: Char, anchor: Text)
+
+pub fn Obstacle.text(self) -> Text {
+  match self {
+    :no_recipe => "Unicode gives it no parts, so draw it or give a recipe"
+    :no_base(base) => "it needs the letter {labels.show(base)}"
+    :no_accent(name) => "it needs the accent {name}"
+    :no_anchor(base, anchor) => "it needs a free {anchor} anchor on {labels.show(base)}"
+  }
+}
+
+// `hidden` names the accents that have landed on ink, where they can't be seen in full.
+pub data Assembled { drawing: Drawing, hidden: List<Text> = [] }
+
+pub fn Parts.assemble(self, recipe: Recipe) -> Assembled {
+  // However many accents there are, the base stays where it was, and each accent is there whole.
+  claim if succeeds {
+    every p in @letters[recipe.base].value.ink { result.drawing.ink.has(p) }
+  }
+
+  claim if succeeds {
+    every name in recipe.accents {
+      any target: Point { shows(result.drawing, @accents[name].value, target) }
+    }
+  }
+
+  base = @letters.get(recipe.base) else fail Obstacle.no_base(recipe.base)
+  var letter = base.value, hidden = List<Text>()
+  spec var targets = List<Point>()
+  for at, name in recipe.accents {
+    invariant every p in base.value.ink { letter.ink.has(p) }
+    invariant targets.size == at
+    invariant every i in 0..at {
+      @accents.has(recipe.accents[i])
+        and shows(letter, @accents[recipe.accents[i]].value, targets[i])
+    }
+
+    placed = @accents.get(name) else fail Obstacle.no_accent(name)
+    accent = placed.value
+    built = letter.with_accent(accent) else fail Obstacle.no_anchor(recipe.base, accent.anchor.name)
+
+    // A stroke through the middle is meant to cross its letter.
+    overlaps = built.ink.size < letter.ink.size + accent.drawing.ink.size
+    if overlaps and accent.anchor != :middle { hidden.push(name) }
+    spec targets += [letter.anchors[accent.anchor]]
+    letter = built
+  }
+
+  Assembled { drawing: letter, hidden }
+}
+
+pub data Composed { parts: Parts, warnings: List<Problem> }
+
+data Job { character: Char, recipe: Recipe, place: Text }
+
+fn cannot_compose(character: Char, place: Str, reason: Str) -> Problem {
+  Problem { place, message: "can't compose {labels.show(character)}: {reason}" }
+}
+
+// A base may be a composed letter too, wherever in the sheets that's asked for.
+pub fn compose_all(source: Sheets) -> Composed {
+  var parts = Parts { letters: source.letters, accents: source.accents }
+  var waiting = List<Job>(), problems = List<Problem>(), warnings = List<Problem>()
+  for character, request in source.requests {
+    if (request.value else recipes.standard(character, base => source.has(base))) is some(recipe) {
+      waiting.push(Job { character, recipe, place: request.place })
+    } else {
+      problems.push(cannot_compose(character, request.place, Obstacle.no_recipe.text()))
+    }
+  }
+
+  loop {
+    ready = waiting.filter(job => parts.letters.has(job.recipe.base))
+    if ready.is_empty() { break }
+    waiting.retain(job => not parts.letters.has(job.recipe.base))
+    for job in ready {
+      built = parts.assemble(job.recipe) catch obstacle {
+        problems.push(cannot_compose(job.character, job.place, obstacle.text()))
+        continue
+      }
+
+      for name in built.hidden {
+        message = "in {labels.show(job.character)}, the accent {name} overlaps other ink"
+        warnings.push(Problem { place: job.place, message })
+      }
+
+      parts.letters[job.character] = Placed { value: built.drawing, place: job.place }
+    }
+  }
+
+  // Each of these has a base that's missing, that failed, or that's made from the letter itself.
+  for job in waiting {
+    var reason = Obstacle.no_base(job.recipe.base).text()
+    if source.has(job.recipe.base) { reason += ", which can't be composed" }
+    problems.push(cannot_compose(job.character, job.place, reason))
+  }
+
+  if not problems.is_empty() { fail Rejected { problems } }
+  Composed { parts, warnings }
+}

@@ -1,0 +1,91 @@
+import ./font { Font }
+
+const sheet = """
+  ascent 6
+  descent 2
+  letters e   ı l   x
+          .t. t .#. ...
+          ### # .M. #.#
+          ##. # .#. .#.
+          .B# # .#. #.# <
+
+  accents top acute circumflex U+0308
+              ...   ..t        ...
+              ..#   .#.        ...
+              .#.   #.#        #.#
+              .+.   .+.        .+.
+
+  accents bottom cedilla blot
+                 .+      *
+                 ##      #
+
+  accents middle stroke
+                 #*#
+
+  """
+
+fn compiled(extra: Str) -> Font {
+  var source = Sheets {}
+  source.read("base", sheet)
+  source.read("s", extra)
+  font.compile("font", source)
+}
+
+fn picture(extra: Str, character: Char) -> Text {
+  compiled(extra).glyphs[character].value.rows().join(" ")
+}
+
+fn problems_in(extra: Str) -> List<Text> {
+  built = compiled(extra) catch rejected { return rejected.problems.map(each => each.text()) }
+  built.warnings().map(each => "warning: {each.text()}")
+}
+
+test "letters are assembled by Unicode's recipes" {
+  expect picture("compose é ï ȩ", 'é') == "..# .#. ... ### ##. .##"
+  expect picture("compose é ï ȩ", 'ï') == "#.# ... .#. .#. .#."
+  expect picture("compose é ï ȩ", 'ȩ') == "### ##. .## ##."
+  expect problems_in("compose é ï ȩ").is_empty()
+}
+
+test "a sheet's own recipe is followed" {
+  expect picture("compose ł = l + stroke", 'ł') == ".#. ### .#. .#."
+  expect picture("compose é = e + U+0302", 'é') == ".#. #.# ... ### ##. .##"
+  expect picture("compose + = x", '+') == "#.# .#. #.#"
+}
+
+test "a base may be composed, before or after it's used" {
+  cyrillic = each("compose ё\ncompose U+0435 = e", "compose U+0435 = e\ncompose ё")
+  expect picture(cyrillic, 'ё') == "#.# ... ### ##. .##"
+}
+
+test "a stack of accents that's too tall is reported, and kept whole" {
+  request = each("compose ế", "compose ế ê")
+  expect picture(request, 'ế') == "...# ..#. .... .#.. #.#. .... ###. ##.. .##."
+  expect problems_in(request) == ["warning: s:1: ế exceeds the line height: 3 rows above"]
+}
+
+test "an accent that lands on ink is reported, unless it's a stroke" {
+  expect problems_in("compose ẹ = e + blot\ncompose ł = l + stroke")
+    == ["warning: s:1: in ẹ, the accent blot overlaps other ink"]
+}
+
+test "each letter that can't be composed is reported" {
+  expect problems_in("compose ß ě ẍ á") == [
+    "s:1: can't compose ß: Unicode gives it no parts, so draw it or give a recipe",
+    "s:1: can't compose ě: it needs the accent caron",
+    "s:1: can't compose ẍ: it needs a free top anchor on x",
+    "s:1: can't compose á: it needs the letter a",
+  ]
+
+  expect problems_in("compose a = b\ncompose b = a + acute") == [
+    "s:1: can't compose a: it needs the letter b, which can't be composed",
+    "s:2: can't compose b: it needs the letter a, which can't be composed",
+  ]
+}
+
+test "a request is well formed, and names a new character" {
+  expect problems_in(each("compose", "compose a =", "compose a = e +", "compose a = e - acute"))
+    == [`s:1: expected letters, as in "compose é ñ", or a recipe, as in "compose ł = l + stroke"`]
+  expect problems_in("compose e = x") == ["s:1: e is already in the font, at base:3"]
+  expect problems_in("compose é\nletters é\n# <") == ["s:2: é is already in the font, at s:1"]
+}
