@@ -2,7 +2,7 @@
 import ./assembly
 import ./glyph { Glyph }
 import ./labels
-import ./problem { Problem, Rejected }
+import ./problem { Problem, Rejected, rejected }
 import ./sheets { Placed, Setting, Sheets }
 import ./spacing { Gap, Pixels, Spacing }
 
@@ -12,6 +12,7 @@ pub data Font {
   descent: Pixels,
   spacing: Spacing,
   glyphs: Map<Char, Placed<Glyph>>,
+  samples: List<Text>,
   overlaps: List<Problem>,
 }
 
@@ -32,13 +33,12 @@ pub fn compile(name: Str, source: Sheets) -> Font {
     glyphs[character] = Placed { value: Glyph(letter.value), place: letter.place }
   }
 
-  Font { ascent, descent, spacing, glyphs, overlaps: composed.warnings }
+  Font { ascent, descent, spacing, glyphs, samples: source.samples, overlaps: composed.warnings }
 }
 
 fn required(name: Str, source: Sheets, setting: Setting) -> Pixels {
-  source.settings.get(setting)?.value else fail Rejected {
-    problems: [Problem { place: name, message: "no sheet gives the font's {setting.name}" }],
-  }
+  source.settings.get(setting)?.value
+    else fail rejected(name, "no sheet gives the font's {setting.name}")
 }
 
 // The characters that don't fit in a line.

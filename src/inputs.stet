@@ -1,20 +1,16 @@
 // Reads the files that the command line names.
 import io
 import ./font { Font }
-import ./problem { Problem, Rejected }
+import ./problem { rejected }
 import ./sheets { Sheets }
 
 pub const sheet_extension = ".sheet"
-
-fn rejected(path: Path, message: Str) -> Rejected {
-  Rejected { problems: [Problem { place: "{path}", message }] }
-}
 
 // Reads UTF-8, without its byte-order mark. UTF-16 can pass for UTF-8 that's full of zero bytes.
 pub fn read_text(path: Path) -> Text {
   contents = io.read(path)
   if contents.utf8() is some(text) and not contents.has(0) { return text.trim_prefix("\u{feff}") }
-  fail rejected(path, "this isn't UTF-8 text")
+  fail rejected("{path}", "this isn't UTF-8 text")
 }
 
 // A font is one sheet, or a folder of them.
@@ -26,7 +22,7 @@ pub fn sheet_paths(path: Path) -> List<Path> {
   }
 
   if paths.is_empty() {
-    fail rejected(path, "this folder has no {sheet_extension} files")
+    fail rejected("{path}", "this folder has no {sheet_extension} files")
   }
 
   paths

@@ -4,18 +4,30 @@ import io
 import system
 import ./description
 import ./inputs
-import ./problem { Problem, Rejected }
+import ./labels
+import ./preview
+import ./problem { Problem, Rejected, rejected }
 
 // Compiles a pixel font. FONT is a sheet, or a folder of .sheet files.
 type Command =
   | build(font: cli.File, Build)  // write the font description
+  // draw sentences, or the font's samples
+  | preview(font: cli.File, sentences: List<Text>, Preview)
 
 data Build {
   out: cli.File?,  // save it in this file, and don't print it
 }
 
+data Preview {
+  width: Width = 80,  // break lines at this many pixels
+  blocks: Bool,       // draw solid pixels, and not dots and hashes
+}
+
+type Width = Int where it >= 1, "has to be at least 1"
+
 Command is cli.Cli
 Build is cli.Cli { out as "-o --out FILE" }
+Preview is cli.Cli { width as "-w --width PIXELS", blocks as "-b --blocks" }
 
 fn build(font_path: Path, out: Path?) -> Bool {
   if out is some(path) { refuse_to_overwrite_sheets(font_path, path) }
@@ -30,8 +42,32 @@ fn refuse_to_overwrite_sheets(font_path: Path, out: Path) {
   name: Text = "{out}"
   if name.ends_with(inputs.sheet_extension)
       or inputs.sheet_paths(font_path).any(sheet => io.is_same_file(sheet, out)) {
-    fail Rejected { problems: [Problem { place: name, message: "--out can't be a sheet" }] }
+    fail rejected(name, "--out can't be a sheet")
   }
+}
+
+fn show_preview(font_path: Path, given: [Text], options: Preview) -> Bool {
+  font = inputs.read_font(font_path)
+  sentences: [Text] = if given.is_empty() { font.samples } else { given }
+  if sentences.is_empty() {
+    fail rejected("{font_path}", "this font has no samples, so give a sentence")
+  }
+
+  style: preview.Style = if options.blocks { :blocks } else { :dots }
+  var lacking = Set<Char>()
+  io.with_stdout(
+    add => for line in sentences.join("\n").replace("\t", " ").lines() {
+      lacking.extend(line.char_list().filter(character => not font.glyphs.has(character)))
+      add(preview.sentence(font, line, options.width, style))
+    }
+  )
+
+  warnings = font.warnings() + lacking.map(character => {
+    Problem { place: "{font_path}", message: "the font lacks {labels.show(character)}" }
+  })
+
+  report(warnings)
+  warnings.is_empty()
 }
 
 fn report(problems: [Problem]) {
@@ -41,6 +77,7 @@ fn report(problems: [Problem]) {
 fn run(command: Command) -> Bool {
   match command {
     :build(font, options) => build(font.path(), options.out?.path())
+    :preview(font, sentences, options) => show_preview(font.path(), sentences, options)
   }
 }
 
@@ -48,7 +85,7 @@ fn main() -> u8 {
   command = cli.read<Command>("pixelfont") catch e { return cli.report(e) }
   is_clean = run(command) catch e {
     match e {
-      Rejected(rejected) => report(rejected.problems)
+      Rejected(input) => report(input.problems)
       io.Error(reason) => Log.line("{system.unquoted_line(reason.unquoted())}")
     }
 

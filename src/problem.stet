@@ -7,3 +7,7 @@ pub fn Problem.text(self) -> Text { "{@place}: {@message}" }
 
 // The input can't be used. It has all the problems that were found, so one run shows them all.
 pub data Rejected { problems: List<Problem> }
+
+pub fn rejected(place: Str, message: Str) -> Rejected {
+  Rejected { problems: [Problem { place, message }] }
+}

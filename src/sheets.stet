@@ -19,13 +19,14 @@ fn Setting.parse(self, words: [Text]) -> Pixels? {
   if value >= @least { value } else { none }
 }
 
-type Keyword = letters | accents | compose | setting(Setting)
+type Keyword = letters | accents | compose | sample | setting(Setting)
 
 fn Keyword.parse(word: Str) -> Keyword? {
   match word {
     "letters" => :letters
     "accents" => :accents
     "compose" => :compose
+    "sample" => :sample
     else => :setting(try Setting.from_name(word))
   }
 }
@@ -40,6 +41,7 @@ pub data Sheets {
   letters: Map<Char, Placed<Drawing>> = Map(),
   accents: Map<Text, Placed<Accent>> = Map(),
   requests: Map<Char, Placed<Recipe?>> = Map(),
+  samples: List<Text> = [],
   problems: List<Problem> = [],
 }
 
@@ -86,6 +88,7 @@ fn Sheets.apply(edit self, statement: Statement) {
     :letters => return @add_letters(heading, statement.rows)
     :accents => return @add_accents(heading, statement.rows)
     :compose => @add_requests(heading)
+    :sample => @add_sample(heading)
     :setting(setting) => @set(setting, heading)
   }
 
@@ -108,6 +111,11 @@ fn Sheets.set(edit self, setting: Setting, line: Line) {
   if earlier.value != value {
     fail line.problem("{setting.name} is already {earlier.value}, at {earlier.place}")
   }
+}
+
+fn Sheets.add_sample(edit self, line: Line) {
+  if line.words.size < 2 { fail line.problem("expected a sentence") }
+  @samples.push(line.words[1..].join(" "))
 }
 
 fn Sheets.add_letters(edit self, heading: Line, rows: [Line]) {

@@ -1,0 +1,119 @@
+// Draws sample sentences in the terminal.
+import printf
+import ./drawing { Drawing, Point }
+import ./font { Font }
+import ./glyph { Glyph, has_ink }
+
+// With `blocks`, a character holds two rows of pixels, which makes them about square.
+pub type Style = dots | blocks
+
+// Draws each line of the sentence below its text. Lines break at spaces, to fit in `max_width`.
+pub fn sentence(source: Font, text: Str, max_width: Int, style: Style) -> Text {
+  characters = text.char_list()
+  stand_in = empty_box(source.ascent)
+  letters = characters.map(character => source.glyphs.get(character)?.value else stand_in)
+  starts = source.spacing.positions(letters)
+
+  var shown = ""
+  for (from, to) in wrap(characters, letters, starts, max_width) {
+    caption = characters[from..to].map(character => "{character}").join("")
+    shown.add("{printf.replace_control_chars(caption)}\n")
+    shown.add(draw_line(source, letters[from..to], starts[from..to], style))
+    shown.add("\n")
+  }
+
+  shown
+}
+
+// Stands for a character that the font lacks.
+fn empty_box(ascent: Int) -> Glyph {
+  height = min(ascent, 5)
+  var ink = Set<Point>()
+  for y in 0..height {
+    for x in 0..3 {
+      if x != 1 or y == 0 or y == height - 1 { ink.add(Point { x, y }) }
+    }
+  }
+
+  Glyph(Drawing { ink, width: 3 })
+}
+
+// Returns each line's range. The space at a break is in neither line, and a word that's too wide
+// is left whole.
+fn wrap(characters: [Char], letters: [Glyph], starts: [Int], max_width: Int) -> List<(Int, Int)> {
+  var lines = List<(Int, Int)>(), from = 0, last_break: Int? = none
+  for at, character in characters {
+    if character == ' ' {
+      if at > from { last_break = at }
+    } else if last_break is some(space)
+        and starts[at] + letters[at].width - starts[from] > max_width {
+      lines.push((from, space))
+      from = space + 1
+      last_break = none
+    }
+  }
+
+  if from < characters.size { lines.push((from, characters.size)) }
+  lines
+}
+
+// The ink of a line, whose first letter starts at x = 0.
+fn line_ink(letters: [Glyph], starts: [Int]) -> List<Point> {
+  claim every i, letter in letters {
+    every p in letter.ink { has_ink(result, p.x + starts[i] - starts[0], p.y) }
+  }
+
+  var ink = List<Point>()
+  for at, letter in letters {
+    invariant every i in 0..at {
+      every p in letters[i].ink { has_ink(ink, p.x + starts[i] - starts[0], p.y) }
+    }
+
+    ink.append(letter.ink.map(p => Point { x: p.x + starts[at] - starts[0], y: p.y }))
+  }
+
+  ink
+}
+
+// The picture is as high as the line, and higher if that's needed to show a letter whole.
+fn draw_line(source: Font, letters: [Glyph], starts: [Int], style: Style) -> Text {
+  var top: Int = source.ascent, bottom = -source.descent, width = 0
+  for at, letter in letters {
+    top = max(top, letter.top())
+    bottom = min(bottom, letter.bottom)
+    width = max(width, starts[at] - starts[0] + letter.width)
+  }
+
+  grid = glyph.paint(line_ink(letters, starts), width, top, top - bottom)
+  match style {
+    :dots => in_dots(grid, baseline: top - 1)
+    :blocks => in_blocks(grid)
+  }
+}
+
+fn in_dots(grid: [List<Bool>], baseline: Int) -> Text {
+  var text = ""
+  for at, row in grid {
+    text.add(glyph.dots_and_hashes(row))
+    text.add(if at == baseline { " <\n" } else { "\n" })
+  }
+
+  text
+}
+
+table half_blocks(upper: Bool, lower: Bool) -> Str {
+  true  | true  => "█"
+  true  | false => "▀"
+  false | true  => "▄"
+  false | false => " "
+}
+
+fn in_blocks(grid: [List<Bool>]) -> Text {
+  var text = ""
+  for pair in grid.chunks(2) {
+    for x, upper in pair[0] { text.add(half_blocks(upper, pair.size == 2 and pair[1][x])) }
+    text.push('\n')
+  }
+
+  text
+}
