@@ -1,17 +1,19 @@
 // A whole font, compiled from its sheets.
-import ./assembly
+import ./assembly { Parts }
 import ./glyph { Glyph }
 import ./labels
 import ./problem { Problem, Rejected, rejected }
 import ./sheets { Placed, Setting, Sheets }
 import ./spacing { Gap, Pixels, Spacing }
 
-// A line has `ascent` rows above the baseline, and `descent` rows below it.
+// A line has `ascent` rows above the baseline, and `descent` rows below it. `parts` is kept to tell
+// which other letters could be composed.
 pub data Font {
   ascent: Pixels,
   descent: Pixels,
   spacing: Spacing,
   glyphs: Map<Char, Placed<Glyph>>,
+  parts: Parts,
   samples: List<Text>,
   overlaps: List<Problem>,
 }
@@ -33,7 +35,15 @@ pub fn compile(name: Str, source: Sheets) -> Font {
     glyphs[character] = Placed { value: Glyph(letter.value), place: letter.place }
   }
 
-  Font { ascent, descent, spacing, glyphs, samples: source.samples, overlaps: composed.warnings }
+  Font {
+    ascent,
+    descent,
+    spacing,
+    glyphs,
+    parts: composed.parts,
+    samples: source.samples,
+    overlaps: composed.warnings,
+  }
 }
 
 fn required(name: Str, source: Sheets, setting: Setting) -> Pixels {

@@ -2,17 +2,22 @@
 import cli
 import io
 import system
+import ./coverage
 import ./description
 import ./inputs
 import ./labels
 import ./preview
 import ./problem { Problem, Rejected, rejected }
+import ./translations
 
 // Compiles a pixel font. FONT is a sheet, or a folder of .sheet files.
 type Command =
   | build(font: cli.File, Build)  // write the font description
   // draw sentences, or the font's samples
   | preview(font: cli.File, sentences: List<Text>, Preview)
+  | missing(font: cli.File, translations: Files)  // list the characters that the font lacks
+
+type Files = List<cli.File> where it.size > 0
 
 data Build {
   out: cli.File?,  // save it in this file, and don't print it
@@ -70,6 +75,20 @@ fn show_preview(font_path: Path, given: [Text], options: Preview) -> Bool {
   warnings.is_empty()
 }
 
+// Nothing is printed unless every file can be read, so a list is never partial.
+fn list_missing(font_path: Path, files: [cli.File]) -> Bool {
+  font = inputs.read_font(font_path)
+  var listing = "", is_complete = true
+  for file in files {
+    lacking = coverage.lacking(font, translations.passages(inputs.read_text(file.path())))
+    listing.add(coverage.report(font, file.text(), lacking))
+    if not lacking.is_empty() { is_complete = false }
+  }
+
+  io.with_stdout(add => add(listing))
+  is_complete
+}
+
 fn report(problems: [Problem]) {
   for each_problem in problems { Log.line("{system.unquoted_line(each_problem.text())}") }
 }
@@ -78,6 +97,7 @@ fn run(command: Command) -> Bool {
   match command {
     :build(font, options) => build(font.path(), options.out?.path())
     :preview(font, sentences, options) => show_preview(font.path(), sentences, options)
+    :missing(font, files) => list_missing(font.path(), files)
   }
 }
 

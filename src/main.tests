@@ -164,3 +164,30 @@ test "preview shows a tall letter whole, and a box for a missing one" with scena
     ]
   })
 }
+
+test "missing lists what each translation lacks, and how to add it" with scenarios {
+  with_tool(() => {
+    write_file("font/b.sheet", "letters e\nt\n# <\n\naccents top acute\n#\n+")
+    write_file("en.txt", "\u{feff}Tee.\tT e\r\n")
+    write_file("cs.txt", "T\něé é\nße\u{301}\u{a0}ó")
+    expect run_command("missing font en.txt")
+      == CommandResult { stdout: "en.txt: nothing is missing\n" }
+
+    listing = """
+      cs.txt: 6 characters are missing
+        U+00A0     1 use   line 3  draw it
+        U+00DF  ß  1 use   line 3  draw it
+        U+00E9  é  2 uses  line 2  compose é
+        U+00F3  ó  1 use   line 3  to compose it, it needs the letter o
+        U+011B  ě  1 use   line 2  to compose it, it needs the accent caron
+        U+0301     1 use   line 3  a separate accent: save the text as NFC
+      en.txt: nothing is missing
+
+      """
+
+    expect run_command("missing font cs.txt en.txt")
+      == CommandResult { exit_code: 1, stdout: listing }
+    expect run_command("missing font en.txt gone") == refused("gone: no such file or folder")
+    expect run_command("missing font").exit_code == 2
+  })
+}

@@ -48,7 +48,11 @@ table without_dot(letter: Char) -> Char {
 // complete letter that the font has, so ớ is made from ơ if there is one, and otherwise from o.
 pub fn standard(character: Char, font_has: fn(Char) -> Bool) -> Recipe? {
   parts = unicode.nfd("{character}").char_list()
+  marks = parts[1..]
   if parts == [character] { return none }
+
+  // A Korean syllable has parts too, but they aren't accents.
+  if marks.any(mark => unicode.category(mark) is :other_letter) { return none }
 
   for used in reverse 2..=parts.size {
     start = parts[..used].map(part => "{part}").join("")
@@ -57,7 +61,6 @@ pub fn standard(character: Char, font_has: fn(Char) -> Bool) -> Recipe? {
     }
   }
 
-  marks = parts[1..]
   Recipe {
     base: if marks.any(mark => is_above(mark)) { without_dot(parts[0]) } else { parts[0] },
     accents: marks.map(mark => mark_name(mark)),

@@ -9,7 +9,7 @@ test "a recipe comes from Unicode" {
   expect parts_of('й') == "и + breve"
   expect parts_of('ệ') == "e + dot_below + circumflex"
   expect parts_of('が') == "か + U+3099"
-  expect parts_of(each('e', 'ł', 'ß')) == "none"
+  expect parts_of(each('e', 'ł', 'ß', '한')) == "none"
 }
 
 test "an i or a j loses its dot only to an accent above" {
