@@ -80,7 +80,8 @@ fn list_missing(font_path: Path, files: [cli.File]) -> Bool {
   font = inputs.read_font(font_path)
   var listing = "", is_complete = true
   for file in files {
-    lacking = coverage.lacking(font, translations.passages(inputs.read_text(file.path())))
+    passages = translations.passages(file.text(), inputs.read_text(file.path()))
+    lacking = coverage.lacking(font, passages)
     listing.add(coverage.report(font, file.text(), lacking))
     if not lacking.is_empty() { is_complete = false }
   }

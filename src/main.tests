@@ -191,3 +191,15 @@ test "missing lists what each translation lacks, and how to add it" with scenari
     expect run_command("missing font").exit_code == 2
   })
 }
+
+test "missing reads JSON and PO files" with scenarios {
+  with_tool(() => {
+    write_file("de.json", `{"menu": ["T\n\u00df"]}`)
+    write_file("de.po", "msgid \"a\"\nmsgstr \"T.\\n\"\n")
+    expect run_command("missing font de.json de.po").stdout.lines() == [
+      "de.json: 1 character is missing",
+      "  U+00DF  ß  1 use  menu[0]  draw it",
+      "de.po: nothing is missing",
+    ]
+  })
+}
