@@ -1,0 +1,4 @@
+{
+  "menu": { "start": "Nová hra", "quit": "Ukončit" },
+  "hints": ["Tvůj meč je tupý.", "Stojí 5 €."]
+}

@@ -1,0 +1,1 @@
+Dove? Lì, però...

@@ -1,0 +1,34 @@
+#!/bin/sh
+# Runs each command of the built program, $PROGRAM, on the example font.
+set -e
+example=$(dirname "$0")/../example
+
+"$PROGRAM" build "$example/font" -o font.json
+grep -qF '"char":"é","code":233,"advance":5,"top":8,"rows":["..#.",".#..","....",".##.",' font.json
+"$PROGRAM" build "$example/font" | cmp - font.json
+
+"$PROGRAM" preview "$example/font" --blocks > samples
+grep -qF 'Zażółć gęślą jaźń!' samples
+
+"$PROGRAM" preview "$example/font" 'Tęł.' > picture
+diff - picture <<'END'
+Tęł.
+.............
+.............
+.............
+#####.....#..
+..#.......#..
+..#..##...##.
+..#.#..#..#..
+..#.####.##..
+..#.#.....#..
+..#..###..#.# <
+......#......
+......##.....
+
+END
+
+code=0
+"$PROGRAM" missing "$example/font" "$example"/translations/* > listing || code=$?
+[ "$code" = 1 ]
+[ "$(awk '/U\+/ { printf "%s", $2 }' listing)" = 'ů€ìò' ]
