@@ -1,4 +1,5 @@
 // These tests run the real main on a simulated machine.
+import json
 import server/scenarios { CommandResult, check_all_or_nothing, read_file, run_command, write_file }
 
 const sheet = """
@@ -201,5 +202,79 @@ test "missing reads JSON and PO files" with scenarios {
       "  U+00DF  ß  1 use  menu[0]  draw it",
       "de.po: nothing is missing",
     ]
+  })
+}
+
+// A letter of three columns and six rows. It has a row above the line and a row below it.
+type Block = [[Bool; 3]; 6]
+type Letter = a | b | c | acute_a
+
+data Described { glyphs: List<description.Entry> }
+Described is json.Json
+
+fn block_sheet(blocks: [Block; 3]) -> Text {
+  var text =
+    "ascent 3\ndescent 1\ncompose á\naccents top acute\n.#\n+.\nletters a b c\nt.. ... ...\n"
+  for row in 0..6 {
+    for block in blocks {
+      text.add(block[row].map(on => if on { "#" } else { "." }).join("") + " ")
+    }
+
+    text.add(if row == 3 { "<\n" } else { "\n" })
+  }
+
+  text
+}
+
+// The cells that have a hash, as (x, y) with y counted up from the baseline.
+fn hashes(rows: [Text], left: Int, top: Int) -> List<(Int, Int)> {
+  var found = List<(Int, Int)>()
+  for row, cells in rows {
+    for x, cell in cells.bytes {
+      if cell == '#' { found.push((left + x, top - 1 - row)) }
+    }
+  }
+
+  found
+}
+
+// This draws from the description as README.md tells a game to, and so checks what leaves the
+// program.
+test "a game gets every pixel, no letters that touch, and what the preview showed" (
+  blocks: [Block; 3],
+  word: [Letter; 5],
+) with scenarios {
+  with_tool(() => {
+    write_file("random.sheet", block_sheet(blocks))
+    built = run_command("build random.sheet")
+    entries = json.decode<Described>(built.stdout).glyphs
+    expect entries.map(entry => entry.char) == ["a", "b", "c", "á"]
+
+    for at, entry in entries {
+      block = blocks[at % 3]
+      is_accented = at == 3
+      pixels = block.sum(row => row.count(on => on)) + if is_accented { 1 } else { 0 }
+      expect hashes(entry.rows, 0, entry.top).size == pixels
+      is_too_tall = is_accented or block[0].has(true) or block[5].has(true)
+      expect built.stderr.contains("{entry.char} exceeds") == is_too_tall
+    }
+
+    var screen = List<(Int, Int)>(), pen = 0, text = ""
+    for at, letter in word {
+      entry = entries[Int(letter)]
+      if at > 0 {
+        pen += entries[Int(word[at - 1])].kerning.get(entry.char) else 0
+      }
+
+      ink = hashes(entry.rows, pen, entry.top)
+      expect not ink.any(p => screen.any(q => (p.0 - q.0).abs() <= 1 and (p.1 - q.1).abs() <= 1))
+      screen.extend(ink)
+      pen += entry.advance
+      text.add(entry.char)
+    }
+
+    picture = run_command("preview random.sheet {text}").stdout.lines()[1..].map(row => "{row}")
+    baseline = picture.find_where(row => row.ends_with("<")) else panic("no baseline")
+    expect hashes(picture, 0, baseline + 1).sorted() == screen.sorted()
   })
 }

@@ -1,0 +1,33 @@
+#!/bin/sh
+# Runs the built program, $PROGRAM, on 2,000 letters, which make four million pairs, and on a
+# translation of 200,000 lines.
+set -e
+
+# The letters are 7 by 7, with random ink, and have the codes from U+4E00 up.
+awk 'BEGIN {
+  print "ascent 7\ndescent 0\nletters space\n.. <"
+  for (strip = 0; strip < 100; strip++) {
+    printf "letters"
+    for (i = 0; i < 20; i++) printf " U+%X", 19968 + strip * 20 + i
+    for (row = 0; row < 7; row++) {
+      printf "\n"
+      for (cell = 0; cell < 140; cell++) {
+        printf "%s%s", (cell % 7 ? "" : " "), (rand() < 0.4 ? "#" : ".")
+      }
+    }
+    print " <"
+  }
+}' > large.sheet
+
+"$PROGRAM" build large.sheet -o large.json
+[ "$(grep -c '"char"' large.json)" = 2001 ]
+
+awk 'BEGIN { for (i = 0; i < 200000; i++) print "一丁七 万丈三 上下不 与丐丑"; print "é" }' > large.txt
+code=0
+"$PROGRAM" missing large.sheet large.txt > listing || code=$?
+[ "$code" = 1 ]
+grep -qF 'large.txt: 1 character is missing' listing
+grep -qF 'line 200001' listing
+
+"$PROGRAM" preview large.sheet --width 30 "$(head -n 2000 large.txt | tr '\n' ' ')" > picture
+[ "$(grep -c '<$' picture)" = 8000 ]
