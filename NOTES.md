@@ -17,3 +17,25 @@ SPEC.md is a short brief, so these were decided here. The owner may want them ot
 5. Every character that a translation uses and the font lacks is listed, and no other.
 6. A mistake in a sheet is reported with its place, and a failed build harms neither the sheets nor
    the last good font description.
+
+## Other rules
+- A letter is too tall if it has ink above the ascent or below the descent, even if it would fit
+  when moved. `build` and `preview` report that, and `missing` doesn't.
+- An accent that overlaps other ink is reported, unless it goes on the middle anchor.
+- A letter that can't be composed is a mistake in the sheet, so nothing is written.
+- A character or an accent can be defined only once. A setting may be repeated with the same value,
+  and is at most 1000.
+- The order of sheets and statements matters only to the order of samples and messages. A folder's
+  sheets are read by name, and its hidden files and subfolders are left out.
+- Unicode's recipe starts from the most complete letter in the font, so ớ is made from ơ if there is
+  one. An anchor takes one accent.
+- A letter with no ink keeps the width that it was drawn with, and its advance includes the gap.
+- `--out` can't name one of the font's sheets, or any .sheet file.
+- Sheets and translations have to be UTF-8, with or without a byte-order mark.
+- Translations and sentences aren't normalized, since a game may not do that. So an e that's followed
+  by a combining accent needs a glyph for that accent. Invisible characters are listed too.
+- Escapes are read only in JSON and PO files. A PO file's header is left out, and its octal and hex
+  escapes are refused. JSON may have comments and repeated keys, and may nest 100 deep.
+- `missing` prints no list if any of its files can't be read.
+- A preview draws a box for a missing character and a space for a tab. It grows to show a tall letter
+  whole, and never breaks a word.
