@@ -72,7 +72,8 @@ half of either letter's advance, and a space isn't closed up at all.
 ## The font description
 It's JSON, with `line_height`, `ascent`, `descent` and a list of `glyphs` like this one:
 
-    {"char":"T","code":84,"advance":4,"top":5,"rows":["###",".#.",".#.",".#.",".#."],"kerning":{"e":-1}}
+    {"char":"T","code":84,"advance":4,"top":5,"rows":["###",".#.",".#.",".#.",".#."],
+     "kerning":{"e":-1,"p":-1,"é":-1,"ı":-1,"ł":-1}}
 
 To draw a glyph, put the top left corner of `rows` at the pen, `top` pixels above the baseline. Then
 move the pen right by `advance`, plus the next character's entry in `kerning` if it has one.

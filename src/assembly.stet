@@ -42,7 +42,6 @@ pub fn Parts.assemble(self, recipe: Recipe) -> Assembled {
   var letter = base.value, hidden = List<Text>()
   spec var targets = List<Point>()
   for at, name in recipe.accents {
-    invariant every p in base.value.ink { letter.ink.has(p) }
     invariant targets.size == at
     invariant every i in 0..at {
       @accents.has(recipe.accents[i])

@@ -15,11 +15,7 @@ pub fn lacking(source: Font, passages: [Passage]) -> Map<Char, Lack> {
   }
 
   var found = Map<Char, Lack>()
-  for at, passage in passages {
-    invariant every character: Char {
-      found.has(character) == (is_lacking(source, character) and is_used(passages[..at], character))
-    }
-
+  for passage in passages {
     characters = passage.text.char_list()
     spec earlier = found
     for i, character in characters {

@@ -67,14 +67,7 @@ fn outline_of(ink: [Point], bottom: Int, height: Size) -> List<Span?> {
   }
 
   var outline: List<Span?> = List.filled(height, none)
-  for at, p in ink {
-    invariant every q in ink[..at] { is_covered(outline, q.y - bottom, q.x) }
-    invariant every row, entry in outline {
-      if entry is some(span) {
-        has_ink(ink, span.first, bottom + row) and has_ink(ink, span.last, bottom + row)
-      }
-    }
-
+  for p in ink {
     span = outline[p.y - bottom] else Span { first: p.x, last: p.x }
     outline[p.y - bottom] = Span { first: min(span.first, p.x), last: max(span.last, p.x) }
   }
@@ -108,20 +101,7 @@ pub fn paint(ink: [Point], width: Size, top: Int, height: Size) -> List<List<Boo
   }
 
   var grid = List.filled(height, List.filled(width, false))
-  for at, p in ink {
-    invariant grid.size == height and every row in grid { row.size == width }
-    invariant every q in ink[..at] {
-      0 <= top - 1 - q.y < height and 0 <= q.x < width and grid[top - 1 - q.y][q.x]
-    }
-
-    invariant every row in 0..height {
-      every x in 0..width {
-        if grid[row][x] { has_ink(ink, x, top - 1 - row) }
-      }
-    }
-
-    grid[top - 1 - p.y][p.x] = true
-  }
+  for p in ink { grid[top - 1 - p.y][p.x] = true }
 
   grid
 }

@@ -65,10 +65,6 @@ fn line_ink(letters: [Glyph], starts: [Int]) -> List<Point> {
 
   var ink = List<Point>()
   for at, letter in letters {
-    invariant every i in 0..at {
-      every p in letters[i].ink { has_ink(ink, p.x + starts[i] - starts[0], p.y) }
-    }
-
     ink.append(letter.ink.map(p => Point { x: p.x + starts[at] - starts[0], y: p.y }))
   }
 

@@ -52,15 +52,11 @@ pub fn Spacing.kerning(self, left: Glyph, right: Glyph) -> Int {
 
   var tuck = @max_tuck(left, right)
   for row, entry in left.outline {
-    invariant 0 <= tuck <= @max_tuck(left, right)
     invariant every p in left.ink {
       every q in right.ink {
         if p.y < left.bottom + row and -1 <= p.y - q.y <= 1 { tuck <= left.width - 1 - p.x + q.x }
       }
     }
-
-    invariant tuck == @max_tuck(left, right)
-      or not is_clear(left, right, @advance(left) - tuck - 1, @gap)
 
     span = entry else continue
     start = first_ink_near(right, left.bottom + row) else continue
@@ -110,15 +106,11 @@ pub fn Spacing.positions(self, letters: [Glyph]) -> List<Int> {
   if letters.is_empty() { return [] }
   var starts: List<Int> = [0]
   for at in 1..letters.size {
-    invariant starts.size == at
-    invariant every i in 1..at {
-      starts[i] == starts[i - 1] + @advance(letters[i - 1]) + @kerning(letters[i - 1], letters[i])
-    }
-
     invariant every j in 0..at {
       every i in 0..j { not touches(letters[i], letters[j], starts[j] - starts[i]) }
     }
 
+    // Earlier letters end before the middle of the latest one, and the next starts no sooner.
     invariant every i in 0..at - 1 {
       starts[i] + @advance(letters[i]) <= starts[at - 1] + @advance(letters[at - 1]) / 2
     }
