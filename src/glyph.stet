@@ -31,6 +31,34 @@ pub spec fn has_ink(ink: [Point], x: Int, y: Int) -> Bool {
   any p in ink { p.x == x and p.y == y }
 }
 
+// Whether the glyph has the drawing's ink and no other, moved sideways so that it starts at x = 0,
+// in a box that's no wider than the ink.
+pub spec fn is_trimmed(letter: Glyph, drawing: Drawing) -> Bool {
+  if drawing.ink.is_empty() {
+    return letter.ink.is_empty() and letter.width == drawing.width
+  }
+
+  (any p in letter.ink { p.x == letter.width - 1 }) and any leftmost in drawing.ink {
+    (every p in drawing.ink { has_ink(letter.ink, p.x - leftmost.x, p.y) })
+      and every p in letter.ink { has_ink(drawing.ink.keys(), p.x + leftmost.x, p.y) }
+  }
+}
+
+// Whether there's a hash at (x, y), in rows whose top edge is `top` pixels above the baseline.
+pub spec fn has_hash(rows: [Text], top: Int, x: Int, y: Int) -> Bool {
+  row = top - 1 - y
+  0 <= row < rows.size and 0 <= x < rows[row].size and rows[row][x] == '#'
+}
+
+// Whether the rows have a hash for each pixel of the letter, and dots everywhere else.
+pub spec fn is_picture_of(rows: [Text], top: Int, letter: Glyph) -> Bool {
+  (every p in letter.ink { has_hash(rows, top, p.x, p.y) }) and every row, cells in rows {
+    cells.size == letter.width and every x in 0..cells.size {
+      cells[x] == if has_ink(letter.ink, x, top - 1 - row) { '#' } else { '.' }
+    }
+  }
+}
+
 // Trims the blank columns and rows from around a drawing. One with no ink, such as the space, keeps
 // the width that it was drawn with.
 pub fn Glyph.new(drawing: Drawing) -> Glyph {
@@ -40,12 +68,15 @@ pub fn Glyph.new(drawing: Drawing) -> Glyph {
     result.ink[i].y == p.y and result.ink[i].x - result.ink[0].x == p.x - drawing.ink.keys()[0].x
   }
 
+  claim is_trimmed(result, drawing)
+
   drawn = drawing.ink.keys()
   first = drawn.first() else return Glyph { ink: [], width: drawing.width, bottom: 0, outline: [] }
 
   var left = first.x, right = first.x, bottom = first.y, top = first.y
   for at, p in drawn {
     invariant every q in drawn[..at] { left <= q.x <= right and bottom <= q.y <= top }
+    invariant (any q in drawn { q.x == left }) and any q in drawn { q.x == right }
 
     left = min(left, p.x)
     right = max(right, p.x)
@@ -82,6 +113,8 @@ pub fn Glyph.top(self) -> Int { @bottom + @height() }
 
 // The box in dots and hashes, from the top row down.
 pub fn Glyph.rows(self) -> List<Text> {
+  claim is_picture_of(result, @top(), self)
+
   paint(@ink, @width, @top(), @height()).map(row => dots_and_hashes(row))
 }
 
@@ -107,6 +140,11 @@ pub fn paint(ink: [Point], width: Size, top: Int, height: Size) -> List<List<Boo
 }
 
 pub fn dots_and_hashes(row: [Bool]) -> Text {
+  claim result.size == row.size
+  claim every x, is_ink in row {
+    result[x] == if is_ink { '#' } else { '.' }
+  }
+
   var text = ""
   for is_ink in row {
     text.push(if is_ink { '#' } else { '.' })

@@ -28,6 +28,21 @@ pub spec fn touches(left: Glyph, right: Glyph, distance: Int) -> Bool {
   }
 }
 
+// Whether README.md lets a pair be closed up by this many columns. It's written without the code's
+// helpers, so that a slip in one of them shows.
+pub spec fn may_close_up(spacing: Spacing, left: Glyph, right: Glyph, columns: Int) -> Bool {
+  if columns <= 0 or left.ink.is_empty() or right.ink.is_empty() { return columns == 0 }
+  2 * columns <= min(left.width, right.width) + spacing.gap
+    and (if spacing.tuck is some(most) { columns <= most })
+    and is_clear(left, right, left.width + spacing.gap - columns, spacing.gap)
+}
+
+// Whether the kerning closes the pair up as far as it may be.
+pub spec fn is_closest(spacing: Spacing, left: Glyph, right: Glyph, kerning: Int) -> Bool {
+  may_close_up(spacing, left, right, -kerning)
+    and not may_close_up(spacing, left, right, 1 - kerning)
+}
+
 // How far the pen moves past a letter, before kerning.
 pub fn Spacing.advance(self, letter: Glyph) -> Int { letter.width + @gap }
 
@@ -49,6 +64,7 @@ pub fn Spacing.kerning(self, left: Glyph, right: Glyph) -> Int {
   // One column closer would break the gap or the limit.
   claim result == -@max_tuck(left, right)
     or not is_clear(left, right, @advance(left) + result - 1, @gap)
+  claim is_closest(self, left, right, result)
 
   var tuck = @max_tuck(left, right)
   for row, entry in left.outline {
