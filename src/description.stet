@@ -1,7 +1,8 @@
 // The font description, which is JSON. README.md says how a game draws with it.
 import json { Json }
 import ./font { Font }
-import ./glyph { Glyph }
+import ./glyph { Glyph, is_picture_of }
+import ./spacing { is_closest }
 
 // `kerning` has the characters that sit closer than `advance` when they follow this one.
 pub data Entry {
@@ -15,11 +16,48 @@ pub data Entry {
 
 pub Entry is Json
 
+fn key_of(character: Char) -> Text { "{character}" }
+
+// What a game adds to the pen when `next` follows the entry's character.
+pub spec fn kerning_in(entry: Entry, next: Char) -> Int { entry.kerning.get(key_of(next)) else 0 }
+
+// Whether the entry has the letter's pixels and advance, and its kerning with every character.
+pub spec fn describes(entry: Entry, source: Font, character: Char, letter: Glyph) -> Bool {
+  entry.char == "{character}"
+    and entry.code == Int(character)
+    and is_picture_of(entry.rows, entry.top, letter)
+    and entry.advance == letter.width + source.spacing.gap
+    and every next, following in source.glyphs {
+      is_closest(source.spacing, letter, following.value, kerning_in(entry, next))
+    }
+}
+
 fn entry_for(source: Font, character: Char, letter: Glyph) -> Entry {
+  claim describes(result, source, character, letter)
+
+  // Nothing else is in the table.
+  claim every key, amount in result.kerning {
+    amount < 0 and any next, _ in source.glyphs { key == "{next}" }
+  }
+
   var kerning = Map<Text, Int>()
   for next, following in source.glyphs {
+    invariant every other, other_glyph in source.glyphs {
+      if _rest.has(other) {
+        not kerning.has(key_of(other))
+      } else {
+        is_closest(source.spacing, letter, other_glyph.value, kerning.get(key_of(other)) else 0)
+      }
+    }
+
+    prove every other, _ in source.glyphs {
+      if key_of(other) == key_of(next) { other == next }
+    } by {
+      keys_differ(other, next)
+    }
+
     amount = source.spacing.kerning(letter, following.value)
-    if amount != 0 { kerning["{next}"] = amount }
+    if amount != 0 { kerning[key_of(next)] = amount }
   }
 
   Entry {
@@ -45,4 +83,42 @@ pub fn write<E>(source: Font, add: fn([u8]) fails E) {
   }
 
   add("\n]}\n")
+}
+
+// A game that draws `text` from its characters' entries, and moves its pen as README.md says, never
+// puts one letter's hash on or beside another's.
+pub proof fn drawn_letters_never_touch(source: Font, text: [Char], entries: [Entry], pens: [Int]) {
+  require entries.size == text.size and pens.size == text.size
+  require every i, character in text {
+    source.glyphs.get(character) is some(letter)
+      and describes(entries[i], source, character, letter.value)
+  }
+
+  require every i in 1..text.size {
+    pens[i] == pens[i - 1] + entries[i - 1].advance + kerning_in(entries[i - 1], text[i])
+  }
+
+  claim every j in 0..text.size {
+    every i in 0..j { not hashes_touch(entries[i], entries[j], pens[j] - pens[i]) }
+  }
+
+  letters = text.map(character => source.glyphs[character].value)
+  spacing.stay_apart(source.spacing, letters, pens)
+}
+
+spec fn hashes_touch(left: Entry, right: Entry, distance: Int) -> Bool {
+  any row_a, a in left.rows {
+    any row_b, b in right.rows {
+      -1 <= (left.top - row_a) - (right.top - row_b) <= 1 and any x_a in 0..a.size {
+        any x_b in 0..b.size {
+          a[x_a] == '#' and b[x_b] == '#' and -1 <= x_b + distance - x_a <= 1
+        }
+      }
+    }
+  }
+}
+
+// No two characters have the same key in a kerning table.
+proof fn keys_differ(a: Char, b: Char) {
+  claim if key_of(a) == key_of(b) { a == b }
 }

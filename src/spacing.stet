@@ -137,3 +137,23 @@ pub fn Spacing.positions(self, letters: [Glyph]) -> List<Int> {
 
   starts
 }
+
+// On any line whose pairs are closed up no further than they may be, no two letters touch.
+pub proof fn stay_apart(spacing: Spacing, letters: [Glyph], starts: [Int]) {
+  require starts.size == letters.size
+  require every i in 1..letters.size {
+    unkerned = starts[i - 1] + letters[i - 1].width + spacing.gap
+    may_close_up(spacing, letters[i - 1], letters[i], unkerned - starts[i])
+  }
+
+  claim every j in 0..letters.size {
+    every i in 0..j { not touches(letters[i], letters[j], starts[j] - starts[i]) }
+  }
+
+  // Earlier letters end before the middle of the latest one.
+  prove every j in 1..letters.size {
+    every i in 0..j {
+      2 * (starts[i] + letters[i].width + spacing.gap - starts[j]) <= letters[j].width + spacing.gap
+    }
+  }
+}
