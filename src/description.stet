@@ -21,24 +21,23 @@ fn key_of(character: Char) -> Text { "{character}" }
 // What a game adds to the pen when `next` follows the entry's character.
 pub spec fn kerning_in(entry: Entry, next: Char) -> Int { entry.kerning.get(key_of(next)) else 0 }
 
-// Whether the entry has the letter's pixels and advance, and its kerning with every character.
+// Whether the entry has the letter's pixels and advance, and its kerning with every character of
+// the font and with no other.
 pub spec fn describes(entry: Entry, source: Font, character: Char, letter: Glyph) -> Bool {
   entry.char == "{character}"
     and entry.code == Int(character)
     and is_picture_of(entry.rows, entry.top, letter)
     and entry.advance == letter.width + source.spacing.gap
-    and every next, following in source.glyphs {
+    and (every next, following in source.glyphs {
       is_closest(source.spacing, letter, following.value, kerning_in(entry, next))
+    })
+    and every key, amount in entry.kerning {
+      amount < 0 and any next, _ in source.glyphs { key == "{next}" }
     }
 }
 
 fn entry_for(source: Font, character: Char, letter: Glyph) -> Entry {
   claim describes(result, source, character, letter)
-
-  // Nothing else is in the table.
-  claim every key, amount in result.kerning {
-    amount < 0 and any next, _ in source.glyphs { key == "{next}" }
-  }
 
   var kerning = Map<Text, Int>()
   for next, following in source.glyphs {
@@ -70,11 +69,33 @@ fn entry_for(source: Font, character: Char, letter: Glyph) -> Entry {
   }
 }
 
+// Whether this is what the description should have as its piece number `at`: the line's metrics, an
+// entry and a separator for each glyph, and the closing brackets.
+pub spec fn is_piece(piece: [u8], source: Font, at: Int) -> Bool {
+  glyphs = source.glyphs.entry_list()
+  if at <= 0 {
+    metrics = "\"ascent\":{source.ascent},\"descent\":{source.descent}"
+    return piece == "\{\"line_height\":{source.ascent + source.descent},{metrics},\"glyphs\":["
+  }
+
+  if at > 2 * glyphs.size { return piece == "\n]}\n" }
+  if at % 2 == 1 {
+    return piece == if at == 1 { "\n" } else { ",\n" }
+  }
+
+  listed = glyphs[at / 2 - 1]
+  any entry: Entry {
+    json.spells(piece, entry) and describes(entry, source, listed.key, listed.value.value)
+  }
+}
+
 // Each glyph has its own line, which suits a diff. They're passed on one at a time, since the pairs
 // of a large font add up to far more than the font does.
 pub fn write<E>(source: Font, add: fn([u8]) fails E) {
-  add("\{\"line_height\":{source.ascent + source.descent},")
-  add("\"ascent\":{source.ascent},\"descent\":{source.descent},\"glyphs\":[")
+  add(
+    "\{\"line_height\":{source.ascent + source.descent},"
+      + "\"ascent\":{source.ascent},\"descent\":{source.descent},\"glyphs\":["
+  )
   var separator = "\n"
   for character, letter in source.glyphs {
     add(separator)
@@ -83,6 +104,22 @@ pub fn write<E>(source: Font, add: fn([u8]) fails E) {
   }
 
   add("\n]}\n")
+}
+
+// All that `write` passes on, in order. This is here for its claims, since `write` can't make any
+// about its own calls of `add`.
+pub fn pieces(source: Font) -> List<List<u8>> {
+  claim result.size == 2 * source.glyphs.size + 2
+  claim every at, piece in result { is_piece(piece, source, at) }
+
+  var written = List<List<u8>>()
+  write(source, piece => {
+    invariant every at, earlier in written { is_piece(earlier, source, at) }
+
+    written.push(piece)
+  })
+
+  written
 }
 
 // A game that draws `text` from its characters' entries, and moves its pen as README.md says, never
