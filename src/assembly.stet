@@ -1,5 +1,5 @@
 // Assembles the letters that the sheets ask for from the parts that they draw.
-import ./drawing { Accent, Drawing, Point, shows }
+import ./drawing { Accent, Drawing, Point, can_stack, is_stack, shows }
 import ./labels
 import ./problem { Problem, Rejected }
 import ./recipes { Recipe }
@@ -26,7 +26,30 @@ pub fn Obstacle.text(self) -> Text {
 // `hidden` names the accents that have landed on ink, where they can't be seen in full.
 pub data Assembled { drawing: Drawing, hidden: List<Text> = [] }
 
+// The recipe's accents, in order. A blank one stands for any that isn't drawn.
+spec fn Parts.accents_for(self, recipe: Recipe) -> [Accent] {
+  nothing = Drawing { ink: Set(), width: 0 }
+  blank = Accent { drawing: nothing, pin: Point { x: 0, y: 0 }, anchor: :top }
+  recipe.accents.map(name => @accents.get(name)?.value else blank)
+}
+
+// Whether the recipe's base and accents are there, and each accent finds its anchor.
+pub spec fn Parts.can_make(self, recipe: Recipe) -> Bool {
+  @letters.get(recipe.base) is some(base)
+    and (every name in recipe.accents { @accents.has(name) })
+    and can_stack(base.value, @accents_for(recipe))
+}
+
+// Whether the letter is just what the recipe makes of these parts.
+pub spec fn Parts.makes(self, recipe: Recipe, letter: Drawing) -> Bool {
+  @can_make(recipe)
+    and is_stack(letter, @letters[recipe.base].value, @accents_for(recipe), recipe.accents.size)
+}
+
 pub fn Parts.assemble(self, recipe: Recipe) -> Assembled {
+  claim succeeds == @can_make(recipe)
+  claim if succeeds { @makes(recipe, result.drawing) }
+
   // However many accents there are, the base stays where it was, and each accent is there whole.
   claim if succeeds {
     every p in @letters[recipe.base].value.ink { result.drawing.ink.has(p) }
@@ -41,7 +64,13 @@ pub fn Parts.assemble(self, recipe: Recipe) -> Assembled {
   base = @letters.get(recipe.base) else fail Obstacle.no_base(recipe.base)
   var letter = base.value, hidden = List<Text>()
   spec var targets = List<Point>()
+  spec stack = @accents_for(recipe)
   for at, name in recipe.accents {
+    invariant is_stack(letter, base.value, stack, at)
+    invariant every i in 0..at {
+      drawing.anchor_after(base.value, stack, i, stack[i].anchor) is not none
+    }
+
     invariant targets.size == at
     invariant every i in 0..at {
       @accents.has(recipe.accents[i])

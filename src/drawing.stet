@@ -49,10 +49,83 @@ pub fn Drawing.with_accent(self, accent: Accent) -> Drawing? {
       }
   }
 
+  // The accent's anchors move with its ink, and the letter's other anchors stay where they were.
+  claim if result is some(built) and @anchors.get(accent.anchor) is some(target) {
+    built.width == @width and every anchor: Anchor {
+      if accent.drawing.anchors.get(anchor) is some(own) {
+        built.anchors.get(anchor) is some(spot) and lands(accent, own, target, spot)
+      } else if anchor == accent.anchor {
+        not built.anchors.has(anchor)
+      } else {
+        built.anchors.get(anchor) == @anchors.get(anchor)
+      }
+    }
+  }
+
   target = try @anchors.get(accent.anchor)
   var built = self
   for p in accent.drawing.ink { built.ink.add(accent.move(p, target)) }
   _ = built.anchors.swap_remove(accent.anchor)
   for anchor, p in accent.drawing.anchors { built.anchors[anchor] = accent.move(p, target) }
   built
+}
+
+// A position in a proof, where numbers have no limit.
+pub spec data Spot { x: Int, y: Int }
+
+// Where an anchor is when the first `count` accents have been put on the base, or none if there's
+// no such anchor or it's been used.
+pub spec fn anchor_after(base: Drawing, accents: [Accent], count: Int, anchor: Anchor) -> Spot? {
+  require 0 <= count <= accents.size
+  decreases count
+
+  if count == 0 {
+    drawn = try base.anchors.get(anchor)
+    return Spot { x: drawn.x, y: drawn.y }
+  }
+
+  last = accents[count - 1]
+  if last.drawing.anchors.get(anchor) is some(own) {
+    pin = try anchor_after(base, accents, count - 1, last.anchor)
+    return Spot { x: pin.x + own.x - last.pin.x, y: pin.y + own.y - last.pin.y }
+  }
+
+  if anchor == last.anchor { none } else { anchor_after(base, accents, count - 1, anchor) }
+}
+
+// Whether each accent finds its anchor, when its turn comes.
+pub spec fn can_stack(base: Drawing, accents: [Accent]) -> Bool {
+  every i, accent in accents { anchor_after(base, accents, i, accent.anchor) is not none }
+}
+
+// Whether a cell of accent number `i` ends up at `p`.
+pub spec fn ends_up(base: Drawing, accents: [Accent], i: Int, cell: Point, p: Point) -> Bool {
+  require 0 <= i < accents.size
+
+  pin = accents[i].pin
+  anchor_after(base, accents, i, accents[i].anchor)
+    == Spot { x: p.x - cell.x + pin.x, y: p.y - cell.y + pin.y }
+}
+
+// Whether the letter is the base with the first `count` accents on it. It has every pixel of each,
+// in its place, and no others, and it has the anchors that are left.
+pub spec fn is_stack(letter: Drawing, base: Drawing, accents: [Accent], count: Int) -> Bool {
+  require 0 <= count <= accents.size
+
+  letter.width == base.width
+    and (every p in base.ink { letter.ink.has(p) })
+    and (every i in 0..count {
+      every cell in accents[i].drawing.ink {
+        any p in letter.ink { ends_up(base, accents, i, cell, p) }
+      }
+    })
+    and (every p in letter.ink {
+      base.ink.has(p) or any i in 0..count {
+        any cell in accents[i].drawing.ink { ends_up(base, accents, i, cell, p) }
+      }
+    })
+    and every anchor: Anchor {
+      anchor_after(base, accents, count, anchor)
+        == letter.anchors.get(anchor).map(p => Spot { x: p.x, y: p.y })
+    }
 }
