@@ -95,16 +95,56 @@ pub data Composed { parts: Parts, warnings: List<Problem> }
 
 data Job { character: Char, recipe: Recipe, place: Text }
 
+spec fn is_in(jobs: [Job], character: Char) -> Bool {
+  any job in jobs { job.character == character }
+}
+
+// Whether each job has its character's recipe, hasn't been done, and is there only once.
+spec fn are_pending(jobs: [Job], source: Sheets, parts: Parts) -> Bool {
+  every j, job in jobs {
+    source.requests.has(job.character)
+      and source.recipe_for(job.character) == job.recipe
+      and not parts.letters.has(job.character)
+      and every i in 0..j { jobs[i].character != job.character }
+  }
+}
+
 fn cannot_compose(character: Char, place: Str, reason: Str) -> Problem {
   Problem { place, message: "can't compose {labels.show(character)}: {reason}" }
 }
 
+// Whether the parts have each letter that's drawn as it was drawn, and no other letter but those
+// that were asked for, as their recipes make them.
+pub spec fn Parts.is_from(self, source: Sheets) -> Bool {
+  identical(@accents, source.accents)
+    and (every character, drawn in source.letters {
+      @letters.get(character) is some(letter) and identical(letter, drawn)
+    })
+    and every character, letter in @letters {
+      source.letters.has(character)
+        or (source.requests.has(character)
+          and source.recipe_for(character) is some(recipe)
+          and @makes(recipe, letter.value))
+    }
+}
+
 // A base may be a composed letter too, wherever in the sheets that's asked for.
 pub fn compose_all(source: Sheets) -> Composed {
+  claim if succeeds { result.parts.is_from(source) }
+  claim if succeeds {
+    every character, _ in source.requests { result.parts.letters.has(character) }
+  }
+
   var parts = Parts { letters: source.letters, accents: source.accents }
   var waiting = List<Job>(), problems = List<Problem>(), warnings = List<Problem>()
   for character, request in source.requests {
-    if (request.value else recipes.standard(character, base => source.has(base))) is some(recipe) {
+    invariant are_pending(waiting, source, parts)
+    invariant every job in waiting { not _rest.has(job.character) }
+    invariant if problems.is_empty() {
+      every other, _ in source.requests { _rest.has(other) or is_in(waiting, other) }
+    }
+
+    if source.recipe_for(character) is some(recipe) {
       waiting.push(Job { character, recipe, place: request.place })
     } else {
       problems.push(cannot_compose(character, request.place, Obstacle.no_recipe.text()))
@@ -112,10 +152,24 @@ pub fn compose_all(source: Sheets) -> Composed {
   }
 
   loop {
+    invariant parts.is_from(source) and are_pending(waiting, source, parts)
+    invariant if problems.is_empty() {
+      every other, _ in source.requests { parts.letters.has(other) or is_in(waiting, other) }
+    }
+
     ready = waiting.filter(job => parts.letters.has(job.recipe.base))
     if ready.is_empty() { break }
     waiting.retain(job => not parts.letters.has(job.recipe.base))
-    for job in ready {
+    for at, job in ready {
+      invariant parts.is_from(source)
+      invariant are_pending(waiting, source, parts) and are_pending(ready[at..], source, parts)
+      invariant every other in ready { not is_in(waiting, other.character) }
+      invariant if problems.is_empty() {
+        every other, _ in source.requests {
+          parts.letters.has(other) or is_in(waiting, other) or is_in(ready[at..], other)
+        }
+      }
+
       built = parts.assemble(job.recipe) catch obstacle {
         problems.push(cannot_compose(job.character, job.place, obstacle.text()))
         continue

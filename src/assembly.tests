@@ -25,7 +25,7 @@ const sheet = """
   """
 
 fn compiled(extra: Str) -> Font {
-  var source = Sheets {}
+  var source = Sheets()
   source.read("base", sheet)
   source.read("s", extra)
   font.compile("font", source)

@@ -1,6 +1,6 @@
 // A whole font, compiled from its sheets.
 import ./assembly { Parts }
-import ./glyph { Glyph }
+import ./glyph { Glyph, is_trimmed }
 import ./labels
 import ./problem { Problem, Rejected, rejected }
 import ./sheets { Placed, Setting, Sheets }
@@ -20,6 +20,32 @@ pub data Font {
 
 // `name` stands for all the sheets, in a problem that has no line of its own.
 pub fn compile(name: Str, source: Sheets) -> Font {
+  // The font has the sheets' settings, and no sheet had a mistake.
+  claim if succeeds {
+    source.problems.is_empty()
+      and source.settings.get(:ascent)?.value == result.ascent
+      and source.settings.get(:descent)?.value == result.descent
+      and result.spacing.gap == (source.settings.get(:gap)?.value else 1)
+      and result.spacing.tuck == source.settings.get(:tuck)?.value
+  }
+
+  // It has a glyph for just the characters that are drawn or asked for.
+  claim if succeeds {
+    every character: Char {
+      result.glyphs.has(character)
+        == (source.letters.has(character) or source.requests.has(character))
+    }
+  }
+
+  // Each glyph is the letter that was drawn or assembled.
+  claim if succeeds {
+    result.parts.is_from(source) and every character, letter in result.glyphs {
+      result.parts.letters.get(character) is some(whole)
+        and is_trimmed(letter.value, whole.value)
+        and letter.place == whole.place
+    }
+  }
+
   if not source.problems.is_empty() { fail Rejected { problems: source.problems } }
   ascent = required(name, source, :ascent)
   descent = required(name, source, :descent)
@@ -30,11 +56,15 @@ pub fn compile(name: Str, source: Sheets) -> Font {
 
   composed = assembly.compose_all(source)
   var glyphs = Map<Char, Placed<Glyph>>()
-  for character in composed.parts.letters.keys().sorted() {
+  characters = composed.parts.letters.keys().sorted()
+  for at, character in characters {
+    invariant every other: Char { glyphs.has(other) == characters[..at].has(other) }
+
     letter = composed.parts.letters[character]
     glyphs[character] = Placed { value: Glyph(letter.value), place: letter.place }
   }
 
+  prove every other: Char { glyphs.has(other) == composed.parts.letters.has(other) }
   Font {
     ascent,
     descent,

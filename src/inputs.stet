@@ -29,7 +29,7 @@ pub fn sheet_paths(path: Path) -> List<Path> {
 }
 
 pub fn read_font(path: Path) -> Font {
-  var source = Sheets {}
+  var source = Sheets()
   for sheet in sheet_paths(path) { source.read("{sheet}", read_text(sheet)) }
   font.compile("{path}", source)
 }

@@ -36,14 +36,18 @@ pub data Placed<T> { value: T, place: Text }
 
 // All that the sheets say. `requests` has the letters to compose, with none where Unicode's recipe
 // is wanted. A statement that has a mistake adds to `problems`.
-pub data Sheets {
-  settings: Map<Setting, Placed<Pixels>> = Map(),
-  letters: Map<Char, Placed<Drawing>> = Map(),
-  accents: Map<Text, Placed<Accent>> = Map(),
-  requests: Map<Char, Placed<Recipe?>> = Map(),
-  samples: List<Text> = [],
-  problems: List<Problem> = [],
+pub type Sheets {
+  pub readonly settings: Map<Setting, Placed<Pixels>> = Map(),
+  pub readonly letters: Map<Char, Placed<Drawing>> = Map(),
+  pub readonly accents: Map<Text, Placed<Accent>> = Map(),
+  pub readonly requests: Map<Char, Placed<Recipe?>> = Map(),
+  pub readonly samples: List<Text> = [],
+  pub readonly problems: List<Problem> = [],
 }
+  // A letter that's drawn is never replaced by a composed one.
+  claim every character, _ in @requests { not @letters.has(character) }
+
+pub fn Sheets.new() -> Sheets { Sheets {} }
 
 pub fn Sheets.read(edit self, file: Str, text: Str) {
   for statement in statements(file, text) {
@@ -53,6 +57,14 @@ pub fn Sheets.read(edit self, file: Str, text: Str) {
 
 // Whether the character is drawn, or is to be composed.
 pub fn Sheets.has(self, character: Char) -> Bool { @place_of(character) is not none }
+
+// How to compose a requested character: by the sheet's own recipe, or else by Unicode's.
+pub fn Sheets.recipe_for(self, character: Char) -> Recipe? {
+  claim if @requests.get(character)?.value is some(own) { result == own }
+
+  request = try @requests.get(character)
+  request.value else recipes.standard(character, base => @has(base))
+}
 
 fn Sheets.place_of(self, character: Char) -> Text? {
   @letters.get(character)?.place else @requests.get(character)?.place
