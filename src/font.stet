@@ -92,12 +92,42 @@ fn Font.too_tall(self) -> List<Char> {
 
 fn Font.fits(self, letter: Glyph) -> Bool { letter.ink.all(p => -@descent <= p.y < @ascent) }
 
+pub spec fn Font.is_too_tall(self, letter: Glyph) -> Bool {
+  any p in letter.ink { p.y >= @ascent or p.y < -@descent }
+}
+
+// Whether the problem names the letter and its place, and says that it's too tall.
+pub spec fn says_too_tall(warning: Problem, character: Char, place: Str) -> Bool {
+  warning.place == place
+    and warning.message.starts_with("{labels.show(character)} exceeds the line height")
+}
+
+// Whether each letter that has ink above or below the line is among the problems.
+pub spec fn Font.has_tall_letters_in(self, problems: [Problem]) -> Bool {
+  every character, letter in @glyphs {
+    if @is_too_tall(letter.value) {
+      any warning in problems { says_too_tall(warning, character, letter.place) }
+    }
+  }
+}
+
 // What the artist should look at. The font can still be used.
 pub fn Font.warnings(self) -> List<Problem> {
+  claim @has_tall_letters_in(result)
+
+  // A letter that fits isn't called too tall.
+  claim every warning in result {
+    @overlaps.has(warning) or any character, letter in @glyphs {
+      @is_too_tall(letter.value) and says_too_tall(warning, character, letter.place)
+    }
+  }
+
   @too_tall().map(character => @overshoot(character)) + @overlaps
 }
 
 fn Font.overshoot(self, character: Char) -> Problem {
+  claim says_too_tall(result, character, @glyphs[character].place)
+
   letter = @glyphs[character]
   above = letter.value.top() - @ascent
   below = -@descent - letter.value.bottom

@@ -34,7 +34,18 @@ Command is cli.Cli
 Build is cli.Cli { out as "-o --out FILE" }
 Preview is cli.Cli { width as "-w --width PIXELS", blocks as "-b --blocks" }
 
+// Whether the font has been read, and its tall letters reported. All is well only if it has none.
+spec fn has_warned(is_clean: Bool) -> Bool {
+  any inputs.read_font(_) returned font {
+    any report(problems) returned _ {
+      font.has_tall_letters_in(problems) and is_clean == problems.is_empty()
+    }
+  }
+}
+
 fn build(font_path: Path, out: Path?) -> Bool {
+  claim if succeeds { has_warned(result) }
+
   if out is some(path) { refuse_to_overwrite_sheets(font_path, path) }
   font = inputs.read_font(font_path)
   warnings = font.warnings()
@@ -52,6 +63,8 @@ fn refuse_to_overwrite_sheets(font_path: Path, out: Path) {
 }
 
 fn show_preview(font_path: Path, given: [Text], options: Preview) -> Bool {
+  claim if succeeds { has_warned(result) }
+
   font = inputs.read_font(font_path)
   sentences: [Text] = if given.is_empty() { font.samples } else { given }
   if sentences.is_empty() {
@@ -91,10 +104,16 @@ fn list_missing(font_path: Path, files: [cli.File]) -> Bool {
 }
 
 fn report(problems: [Problem]) {
+  claim every each_problem in problems {
+    any Log.line(line) returned _ { line == system.unquoted_line(each_problem.text()) }
+  }
+
   for each_problem in problems { Log.line("{system.unquoted_line(each_problem.text())}") }
 }
 
 fn run(command: Command) -> Bool {
+  claim if succeeds and command is not :missing(_, _) { has_warned(result) }
+
   match command {
     :build(font, options) => build(font.path(), options.out?.path())
     :preview(font, sentences, options) => show_preview(font.path(), sentences, options)
@@ -103,6 +122,11 @@ fn run(command: Command) -> Bool {
 }
 
 fn main() -> u8 {
+  // The exit code says how the command ended.
+  claim if run returned true { result == 0 }
+  claim if run returned false { result == 1 }
+  claim if run failed _ { result == 2 }
+
   command = cli.read<Command>("pixelfont") catch e { return cli.report(e) }
   is_clean = run(command) catch e {
     match e {
