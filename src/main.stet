@@ -34,6 +34,15 @@ Command is cli.Cli
 Build is cli.Cli { out as "-o --out FILE" }
 Preview is cli.Cli { width as "-w --width PIXELS", blocks as "-b --blocks" }
 
+// There's one way to change a file. It's taken only when the whole font has compiled, and the file
+// has been found not to be a sheet.
+claim never uses files except [files.read, io.save_or_print]
+
+claim before io.save_or_print(out, _) {
+  inputs.read_font returned _
+    and if out is some(path) { refuse_to_overwrite_sheets(_, path) returned _ }
+}
+
 // Whether the font has been read, and its tall letters reported. All is well only if it has none.
 spec fn has_warned(is_clean: Bool) -> Bool {
   any inputs.read_font(_) returned font {
@@ -46,6 +55,15 @@ spec fn has_warned(is_clean: Bool) -> Bool {
 fn build(font_path: Path, out: Path?) -> Bool {
   claim if succeeds { has_warned(result) }
 
+  // The font that was read is described, even if it has warnings.
+  claim inputs.read_font.calls.size <= 1 and description.write.calls.size <= 1
+  claim if succeeds {
+    any inputs.read_font(from) returned font {
+      from == font_path
+        and any description.write(written, _) returned _ { identical(written, font) }
+    }
+  }
+
   if out is some(path) { refuse_to_overwrite_sheets(font_path, path) }
   font = inputs.read_font(font_path)
   warnings = font.warnings()
@@ -54,11 +72,25 @@ fn build(font_path: Path, out: Path?) -> Bool {
   warnings.is_empty()
 }
 
+spec fn is_other_file(sheet: Path, out: Path) -> Bool {
+  any io.is_same_file(a, b) returned is_same { a == sheet and b == out and not is_same }
+}
+
 fn refuse_to_overwrite_sheets(font_path: Path, out: Path) {
+  claim if succeeds {
+    any inputs.sheet_paths(from) returned listed {
+      from == font_path and every path in listed { is_other_file(path, out) }
+    }
+  }
+
   name: Text = "{out}"
-  if name.ends_with(inputs.sheet_extension)
-      or inputs.sheet_paths(font_path).any(sheet => io.is_same_file(sheet, out)) {
-    fail rejected(name, "--out can't be a sheet")
+  refusal = rejected(name, "--out can't be a sheet")
+  if name.ends_with(inputs.sheet_extension) { fail refusal }
+  sheets = inputs.sheet_paths(font_path)
+  for at, sheet in sheets {
+    invariant every earlier in sheets[..at] { is_other_file(earlier, out) }
+
+    if io.is_same_file(sheet, out) { fail refusal }
   }
 }
 

@@ -85,6 +85,30 @@ test "a mistake in a sheet leaves the last description alone" with scenarios {
   })
 }
 
+type Row = Int where 0 <= it < 4
+type Slip = bad_symbol | extra_cell | extra_drawing | extra_pins
+
+test "a slip in any row of a strip is reported on its line" (row: Row, slip: Slip) with scenarios {
+  with_tool(() => {
+    var lines = sheet.lines().map(line => "{line}")
+    lines[3 + row] = match slip {
+      :bad_symbol => lines[3 + row].replace("#", "x")
+      :extra_cell => "#" + lines[3 + row].trim()
+      :extra_drawing => "# " + lines[3 + row]
+      :extra_pins => "+*+" + lines[3 + row].trim()[3..]
+    }
+
+    write_file("font/a.sheet", lines.join("\n"))
+    write_file("font.json", "old")
+    result = run_command("build font -o font.json")
+
+    // Widths are compared with the first row's, so a slip there shows in the second.
+    line_number = if slip == :extra_cell and row == 0 { 5 } else { 4 + row }
+    expect result.exit_code == 2 and result.stderr.starts_with("font/a.sheet:{line_number}: ")
+    expect read_file("font.json") == "old" and read_file("font/a.sheet") == lines.join("\n")
+  })
+}
+
 test "the description never replaces a sheet" with scenarios {
   with_tool(() => {
     write_file("a.txt", sheet)
