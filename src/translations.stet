@@ -70,26 +70,38 @@ fn PoField.parse(keyword: Str) -> PoField? {
 // Every msgstr of a gettext catalog counts, apart from the header's. That's the first entry, if it
 // has no context and an empty msgid.
 fn from_po(file: Str, text: Str) -> List<Passage> {
-  var found = List<Passage>(), field: PoField? = none, is_header = true
+  var found = List<Passage>(), field: PoField? = none, fields_seen = 0, is_header = true
   for index, source in text.lines() {
     line = source.trim()
-    if line.is_empty() or line.starts_with("#") { continue }
+
+    // In a file whose lines end with CR alone, a comment would hide all that follows it.
+    if line.is_empty() or (line.starts_with("#") and not line.has('\r')) { continue }
 
     // A string with no keyword continues the field above it.
     quote_at = line.find_or_end('"')
-    if quote_at > 0 { field = PoField.parse(line[..quote_at].trim()) }
+    if quote_at > 0 {
+      field = PoField.parse(line[..quote_at].trim())
+      fields_seen += 1
+    }
+
     (some(current), some(contents)) = (field, unquote(line[quote_at..])) else fail rejected(
       "{file}:{index + 1}",
       "this isn't a line of a PO file, or it has an unknown escape",
     )
 
-    if current == :context or (current == :id and not contents.is_empty()) { is_header = false }
+    is_header = is_header and match fields_seen {
+      1 => current == :id and contents.is_empty()
+      2 => current == :translation
+      else => false
+    }
+
     if current == :translation and not is_header { found.push(on_line(index, contents)) }
   }
 
   found
 }
 
+// Reads one string, with nothing before or after it.
 fn unquote(quoted: Str) -> Text? {
   inside = try (try quoted.strip_prefix("\"")).strip_suffix("\"")
   var text = "", is_escaped = false
@@ -99,6 +111,8 @@ fn unquote(quoted: Str) -> Text? {
       is_escaped = false
     } else if character == '\\' {
       is_escaped = true
+    } else if character == '"' {
+      return none
     } else {
       text.push_char(character)
     }

@@ -58,3 +58,23 @@ test "a damaged catalog is refused" {
   expect found_in("de.po", line)
     == ["error: de.po:1: this isn't a line of a PO file, or it has an unknown escape"]
 }
+
+// Each of these once hid a translation inside an id or a comment, or counted a comment as one.
+test "a line that has more than one string is refused" {
+  line = each(
+    `msgid "a" msgstr "ä"`,
+    `msgstr "a" # not "ä"`,
+    "msgid \"a\"\rmsgstr \"ä\"\r",
+    "# comment\rmsgid \"a\"\rmsgstr \"ä\"\r",
+  )
+
+  expect found_in("de.po", line)
+    == ["error: de.po:1: this isn't a line of a PO file, or it has an unknown escape"]
+}
+
+test "only the first entry can be the header, and only if it has an empty msgid and nothing else" {
+  expect found_in("de.po", `msgstr "ä"`) == ["line 1: ä"]
+  expect found_in("de.po", "msgid \"\"\nmsgstr \"h\"\nmsgid \"\"\nmsgstr \"ä\"") == ["line 4: ä"]
+  expect found_in("de.po", "msgid \"\"\nmsgid_plural \"a\"\nmsgstr[0] \"ä\"") == ["line 3: ä"]
+  expect found_in("de.po", "msgctxt \"\"\nmsgid \"\"\nmsgstr \"ä\"") == ["line 3: ä"]
+}
