@@ -14,14 +14,27 @@ pub fn lacking(source: Font, passages: [Passage]) -> Map<Char, Lack> {
     result.has(character) == (is_lacking(source, character) and is_used(passages, character))
   }
 
+  claim every character, lack in result { is_tally(lack, passages, character) }
+
   var found = Map<Char, Lack>()
-  for passage in passages {
+  for at, passage in passages {
+    invariant every other: Char {
+      found.has(other) == (is_lacking(source, other) and is_used(passages[..at], other))
+    }
+
+    invariant every other, lack in found { is_tally(lack, passages[..at], other) }
+
     characters = passage.text.char_list()
     spec earlier = found
     for i, character in characters {
       invariant every other: Char {
         found.has(other)
           == (earlier.has(other) or (is_lacking(source, other) and characters[..i].has(other)))
+      }
+
+      invariant every other, lack in found {
+        lack.count == (earlier.get(other)?.count else 0) + characters[..i].count_of(other)
+          and lack.first_place == (earlier.get(other)?.first_place else passage.place)
       }
 
       if character is '\t' | '\n' | '\r' or source.glyphs.has(character) { continue }
@@ -43,6 +56,16 @@ pub spec fn is_used(passages: [Passage], character: Char) -> Bool {
   any passage in passages { passage.text.char_list().has(character) }
 }
 
+// Whether it has the number of times that the character is used, and the first place where it is.
+pub spec fn is_tally(lack: Lack, passages: [Passage], character: Char) -> Bool {
+  lack.count == passages.sum(passage => passage.text.char_list().count_of(character))
+    and any at, first in passages {
+      lack.first_place == first.place
+        and first.text.char_list().has(character)
+        and not is_used(passages[..at], character)
+    }
+}
+
 // The least work that would add the character.
 fn advice(source: Font, character: Char) -> Text {
   if character is '\u{300}'..='\u{36f}' { return "a separate accent: save the text as NFC" }
@@ -51,12 +74,26 @@ fn advice(source: Font, character: Char) -> Text {
   "compose {labels.show(character)}"
 }
 
-pub fn report(source: Font, file: Str, found: Map<Char, Lack>) -> Text {
-  name = printf.replace_control_chars(file)
-  if found.is_empty() { return "{name}: nothing is missing\n" }
+// Whether the row has the character's code, its count and its place.
+spec fn is_row_for(row: [Text], character: Char, lack: Lack) -> Bool {
+  row is [code, _, uses, place, _]
+    and code == "  {labels.code(character)}"
+    and uses == lack.count.with_noun("use", "uses")
+    and place == printf.replace_control_chars(lack.first_place)
+}
+
+fn table_rows(source: Font, found: Map<Char, Lack>) -> List<List<Text>> {
+  claim result.size == found.size
+  claim every character, lack in found {
+    any row in result { is_row_for(row, character, lack) }
+  }
 
   var rows = List<List<Text>>()
-  for character in found.keys().sorted() {
+  characters = found.keys().sorted()
+  for at, character in characters {
+    invariant rows.size == at
+    invariant every i in 0..at { is_row_for(rows[i], characters[i], found[characters[i]]) }
+
     lack = found[character]
     rows.push([
       "  {labels.code(character)}",
@@ -67,6 +104,13 @@ pub fn report(source: Font, file: Str, found: Map<Char, Lack>) -> Text {
     ])
   }
 
+  rows
+}
+
+pub fn report(source: Font, file: Str, found: Map<Char, Lack>) -> Text {
+  name = printf.replace_control_chars(file)
+  if found.is_empty() { return "{name}: nothing is missing\n" }
+
   "{name}: {found.size.with_noun("character is", "characters are")} missing\n"
-    + unicode.format_table(rows, [:left, :left, :left, :left, :left])
+    + unicode.format_table(table_rows(source, found), [:left, :left, :left, :left, :left])
 }

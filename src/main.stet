@@ -122,6 +122,12 @@ fn show_preview(font_path: Path, given: [Text], options: Preview) -> Bool {
 
 // Nothing is printed unless every file can be read, so a list is never partial.
 fn list_missing(font_path: Path, files: [cli.File]) -> Bool {
+  // All is well only if nothing was found to be missing, in any of the files.
+  claim if succeeds {
+    coverage.lacking.calls.size == files.size
+      and result == every coverage.lacking(_, _) returned found { found.is_empty() }
+  }
+
   font = inputs.read_font(font_path)
   var listing = "", is_complete = true
   for file in files {
