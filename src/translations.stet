@@ -1,6 +1,6 @@
 // Finds the text that a player will see in a translation file.
 import json
-import ./problem { rejected }
+import ./problem { Rejected, rejected }
 
 // `place` says where in its file the text is.
 pub data Passage { place: Text, text: Text }
@@ -19,7 +19,14 @@ pub fn passages(file: Str, text: Str) -> List<Passage> {
 
 fn on_line(index: Int, text: Str) -> Passage { Passage { place: "line {index + 1}", text } }
 
+spec fn is_on_line(passage: Passage, index: Int, text: Str) -> Bool {
+  passage.place == "line {index + 1}" and passage.text == text
+}
+
 fn from_plain_text(text: Str) -> List<Passage> {
+  claim result.size == text.lines().size
+  claim every index, line in text.lines() { is_on_line(result[index], index, line) }
+
   var found = List<Passage>()
   for index, line in text.lines() { found.push(on_line(index, line)) }
   found
@@ -58,6 +65,8 @@ fn add_strings(edit found: List<Passage>, node: json.Node, path: Str) {
 type PoField = context | id | plural_id | translation
 
 fn PoField.parse(keyword: Str) -> PoField? {
+  claim (result == :translation) == (keyword == "msgstr" or keyword.starts_with("msgstr["))
+
   match keyword {
     "msgctxt" => :context
     "msgid" => :id
@@ -67,38 +76,111 @@ fn PoField.parse(keyword: Str) -> PoField? {
   }
 }
 
+// A line that has a string. One with no keyword continues the field above it.
+data PoLine { starts: PoField?, contents: Text }
+
+// Whether the line is blank or a comment. In a file whose lines end with CR alone, a comment would
+// hide all that follows it.
+fn is_po_comment(line: Str) -> Bool {
+  line.trim().is_empty() or (line.trim().starts_with("#") and not line.trim().has('\r'))
+}
+
+fn PoLine.parse(source: Str) -> PoLine? {
+  line = source.trim()
+  quote_at = line.find_or_end('"')
+  contents = try unquote(line[quote_at..])
+  if quote_at == 0 { return PoLine { starts: none, contents } }
+  PoLine { starts: try PoField.parse(line[..quote_at].trim()), contents }
+}
+
+// A field of a catalog, and whether all its strings are empty.
+spec data FieldSeen { kind: PoField, is_empty: Bool }
+
+spec fn string_on(line: Str) -> PoLine? {
+  opaque
+  if is_po_comment(line) { none } else { PoLine.parse(line) }
+}
+
+// The fields on the first `count` lines.
+spec fn fields_in(lines: [Str], count: Int) -> [FieldSeen] {
+  require 0 <= count <= lines.size
+  decreases count
+
+  if count == 0 { return [] }
+  earlier = fields_in(lines, count - 1)
+  line = string_on(lines[count - 1]) else return earlier
+  is_empty = line.contents.is_empty()
+  if line.starts is some(kind) { return earlier + [FieldSeen { kind, is_empty }] }
+  last = earlier.last() else return []
+  earlier[..earlier.size - 1]
+    + [FieldSeen { kind: last.kind, is_empty: last.is_empty and is_empty }]
+}
+
+// Whether line `at` has a string of a msgstr, other than one that follows an empty first msgid.
+spec fn is_translation(lines: [Str], at: Int) -> Bool {
+  require 0 <= at < lines.size
+
+  fields = fields_in(lines, at + 1)
+  string_on(lines[at]) is not none
+    and fields.last()?.kind == :translation
+    and not (fields.size == 2 and fields[0] == FieldSeen { kind: :id, is_empty: true })
+}
+
+// Whether the passages are the translations on the first `count` lines, each once and in order.
+spec fn has_translations(found: [Passage], lines: [Str], count: Int) -> Bool {
+  require 0 <= count <= lines.size
+  decreases count
+
+  if count == 0 { return found.is_empty() }
+  at = count - 1
+  if not is_translation(lines, at) { return has_translations(found, lines, at) }
+  (found.last(), string_on(lines[at])) is (some(passage), some(line))
+    and is_on_line(passage, at, line.contents)
+    and has_translations(found[..found.size - 1], lines, at)
+}
+
 // Every msgstr of a gettext catalog counts, apart from the header's. That's the first entry, if it
 // has no context and an empty msgid.
 fn from_po(file: Str, text: Str) -> List<Passage> {
+  claim if succeeds { has_translations(result, text.lines(), text.lines().size) }
+
+  // No line is passed over because it couldn't be read.
+  claim if succeeds {
+    every each in text.lines() { is_po_comment(each) or string_on(each) is not none }
+  }
+
+  lines = text.lines()
   var found = List<Passage>(), field: PoField? = none, fields_seen = 0, is_header = true
-  for index, source in text.lines() {
-    line = source.trim()
+  for index, source in lines {
+    spec seen = fields_in(lines, index)
 
-    // In a file whose lines end with CR alone, a comment would hide all that follows it.
-    if line.is_empty() or (line.starts_with("#") and not line.has('\r')) { continue }
+    invariant fields_seen == seen.size and field == seen.last()?.kind
+    invariant is_header
+      == (seen.is_empty()
+        or (seen[0] == FieldSeen { kind: :id, is_empty: true }
+          and (seen.size == 1 or (seen.size == 2 and field == :translation))))
+    invariant has_translations(found, lines, index)
+    invariant every i in 0..index { is_po_comment(lines[i]) or string_on(lines[i]) is not none }
 
-    // A string with no keyword continues the field above it.
-    quote_at = line.find_or_end('"')
-    if quote_at > 0 {
-      field = PoField.parse(line[..quote_at].trim())
-      fields_seen += 1
-    }
-
-    (some(current), some(contents)) = (field, unquote(line[quote_at..])) else fail rejected(
-      "{file}:{index + 1}",
-      "this isn't a line of a PO file, or it has an unknown escape",
-    )
-
+    if is_po_comment(source) { continue }
+    line = PoLine.parse(source) else fail not_po(file, index)
+    current = line.starts else field else fail not_po(file, index)
+    field = current
+    if line.starts is not none { fields_seen += 1 }
     is_header = is_header and match fields_seen {
-      1 => current == :id and contents.is_empty()
+      1 => current == :id and line.contents.is_empty()
       2 => current == :translation
       else => false
     }
 
-    if current == :translation and not is_header { found.push(on_line(index, contents)) }
+    if current == :translation and not is_header { found.push(on_line(index, line.contents)) }
   }
 
   found
+}
+
+fn not_po(file: Str, index: Int) -> Rejected {
+  rejected("{file}:{index + 1}", "this isn't a line of a PO file, or it has an unknown escape")
 }
 
 // Reads one string, with nothing before or after it.

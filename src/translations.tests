@@ -1,5 +1,3 @@
-import ./problem { Rejected }
-
 fn found_in(file: Str, text: Str) -> List<Text> {
   found = passages(file, text) catch Rejected(input) {
     return input.problems.map(each => "error: {each.text()}")
@@ -77,4 +75,79 @@ test "only the first entry can be the header, and only if it has an empty msgid 
   expect found_in("de.po", "msgid \"\"\nmsgstr \"h\"\nmsgid \"\"\nmsgstr \"ä\"") == ["line 4: ä"]
   expect found_in("de.po", "msgid \"\"\nmsgid_plural \"a\"\nmsgstr[0] \"ä\"") == ["line 3: ä"]
   expect found_in("de.po", "msgctxt \"\"\nmsgid \"\"\nmsgstr \"ä\"") == ["line 3: ä"]
+}
+
+// The characters that are hardest on a reader, and any other.
+table Awkward | character: Char | in_po: Str {
+  quote       | '"'             | `\"`
+  backslash   | '\\'            | `\\`
+  newline     | '\n'            | `\n`
+  tab         | '\t'            | `\t`
+  line_return | '\r'            | `\r`
+  bell        | '\u{7}'         | `\a`
+  backspace   | '\u{8}'         | `\b`
+  line_tab    | '\u{b}'         | `\v`
+  form_feed   | '\u{c}'         | `\f`
+  hash        | '#'             | "#"
+  space       | ' '             | " "
+  letter_n    | 'n'             | "n"
+  order_mark  | '\u{feff}'      | "\u{feff}"
+}
+
+type Symbol = awkward(Awkward) | other(Char)
+
+fn Symbol.character(self) -> Char {
+  match self {
+    :awkward(each) => each.character
+    :other(character) => character
+  }
+}
+
+// A field's strings. Those after the first continue it on lines of their own.
+data Strings { first: List<Symbol>, more: List<List<Symbol>> }
+
+data CatalogEntry {
+  has_comments: Bool,
+  context: Strings?,
+  id: Strings,
+  plural: (Strings, Strings)?,
+  translation: Strings,
+}
+
+// The lines of a catalog, and what should be found in them.
+data Catalog { lines: List<Text> = [], expected: List<Text> = [] }
+
+fn Catalog.add(edit self, keyword: Str, strings: Strings, counts: Bool) {
+  for at, symbols in [strings.first] + strings.more {
+    characters = symbols.map(symbol => symbol.character())
+    written = characters.map(character => {
+      awkward = Awkward.all.first_where(each => each.character == character)
+      "{awkward?.in_po else "{character}"}"
+    })
+
+    @lines.push("{if at == 0 { keyword } else { "" }} \"{written.join("")}\"")
+    text = characters.map(character => "{character}").join("")
+    if counts { @expected.push("line {@lines.size}: {text}") }
+  }
+}
+
+test "just the msgstrs of a random catalog are found" (entries: List<CatalogEntry>, is_crlf: Bool) {
+  var catalog = Catalog {}
+  for at, entry in entries {
+    if entry.has_comments { catalog.lines += ["", "#, fuzzy", `#~ msgstr "ü"`] }
+    if entry.context is some(context) { catalog.add("msgctxt", context, counts: false) }
+    catalog.add("msgid", entry.id, counts: false)
+    if entry.plural is some((id, translation)) {
+      catalog.add("msgid_plural", id, counts: false)
+      catalog.add("msgstr[0]", entry.translation, counts: true)
+      catalog.add("msgstr[1]", translation, counts: true)
+    } else {
+      has_no_id = entry.id.first.is_empty() and entry.id.more.all(more => more.is_empty())
+      is_header = at == 0 and entry.context is none and has_no_id
+      catalog.add("msgstr", entry.translation, counts: not is_header)
+    }
+  }
+
+  text = catalog.lines.join(if is_crlf { "\r\n" } else { "\n" })
+  expect found_in("de.po", text) == catalog.expected
 }
