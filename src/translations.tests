@@ -151,3 +151,68 @@ test "just the msgstrs of a random catalog are found" (entries: List<CatalogEntr
   text = catalog.lines.join(if is_crlf { "\r\n" } else { "\n" })
   expect found_in("de.po", text) == catalog.expected
 }
+
+type Value =
+  | null
+  | number(Int)
+  | string(List<Symbol>)
+  | list(List<Value>)
+  | object(List<(Key, Value)>)
+
+// With so few keys, they're often repeated.
+table Key | text: Str {
+  short   | "a"
+  foreign | "menü"
+}
+
+// How a file is written: with `\u` escapes for everything, and with comments and trailing commas.
+data Dialect { is_escaped: Bool, has_comments: Bool }
+
+fn in_utf16_escapes(character: Char) -> Text {
+  code = Int(character)
+  if code < 0x10000 { return "\\u{code.hex(4)}" }
+  "\\u{(0xd800 + (code - 0x10000) / 0x400).hex(4)}\\u{(0xdc00 + code % 0x400).hex(4)}"
+}
+
+// Returns the value as JSON, and adds what should be found in it to `expected`.
+fn as_json(value: Value, path: Str, dialect: Dialect, edit expected: List<Text>) -> Text {
+  var inside = List<Text>()
+  match value {
+    :null => return "null"
+    :number(number) => return "{number}"
+    :string(symbols) => {
+      text = symbols.map(symbol => "{symbol.character()}").join("")
+      expected.push("{path}: {text}")
+      if not dialect.is_escaped { return json.quote(text) }
+      return "\"{symbols.map(symbol => in_utf16_escapes(symbol.character())).join("")}\""
+    }
+    :list(items) => for at, item in items {
+      inside.push(as_json(item, "{path}[{at}]", dialect, edit expected))
+    }
+    :object(members) => for (key, member) in members {
+      below: Text = if path == "" { key.text } else { "{path}.{key.text}" }
+      inside.push("\"{key.text}\": {as_json(member, below, dialect, edit expected)}")
+    }
+  }
+
+  body = if dialect.has_comments {
+    inside.map(each => "/* \"ö\" */ {each}, // \"ü\"\n").join("")
+  } else {
+    inside.join(",\n")
+  }
+
+  if value is :list(_) { "[{body}]" } else { "\{{body}}" }
+}
+
+test "just the strings of a random JSON file are found" (value: Value, dialect: Dialect) {
+  var expected = List<Text>()
+  text = as_json(value, "", dialect, edit expected)
+  expect found_in("de.json", text) == expected
+}
+
+test "JSON may nest 100 deep" {
+  comment = each("", "// A comment.\n")
+  nested = comment + "[".repeat(100) + `"ä"` + "]".repeat(100)
+  expect found_in("de.json", nested) == ["{"[0]".repeat(100)}: ä"]
+  expect found_in("de.json", "[{nested}]") is [message] and message.starts_with("error: de.json: ")
+}
