@@ -6,10 +6,11 @@ import ./sheets { Sheets }
 
 pub const sheet_extension = ".sheet"
 
-// Reads UTF-8, without its byte-order mark. UTF-16 can pass for UTF-8 that's full of zero bytes.
+// Reads UTF-8. UTF-16 can pass for UTF-8 that's full of zero bytes. A byte-order mark is left in,
+// since splitting the text into lines or parsing it as JSON drops one.
 pub fn read_text(path: Path) -> Text {
   contents = io.read(path)
-  if contents.utf8() is some(text) and not contents.has(0) { return text.trim_prefix("\u{feff}") }
+  if contents.utf8() is some(text) and not contents.has(0) { return text }
   fail rejected("{path}", "this isn't UTF-8 text")
 }
 

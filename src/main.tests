@@ -229,6 +229,64 @@ test "missing reads JSON and PO files" with scenarios {
   })
 }
 
+// The first five need no glyph, or have one. The rest are missing, and are in order of their codes.
+table Typed  | character: Char | code: Str {
+  capital_t  | 'T'             | ""
+  space      | ' '             | ""
+  tab        | '\t'            | ""
+  line_end   | '\r'            | ""
+  full_stop  | '.'             | ""
+  quote      | '"'             | "U+0022"
+  sharp_s    | 'ß'             | "U+00DF"
+  order_mark | '\u{feff}'      | "U+FEFF"
+  smile      | '😀'            | "U+1F600"
+}
+
+type Format = txt | json | po
+
+test "missing gives each character's count and first place, in any format" (
+  strings: List<List<Typed>>,
+  format: Format,
+) with scenarios {
+  texts = strings.map(string => string.map(typed => "{typed.character}").join(""))
+  contents = match format {
+    :txt => texts.join("\n")
+    :json => json.encode(texts)
+    :po => texts.map(text => "msgid \"é\"\nmsgstr {json.quote(text)}\n").join("")
+  }
+
+  var expected = List<Text>()
+  for typed in Typed.all {
+    first = strings.find_where(string => string.has(typed)) else continue
+    if typed.code.is_empty() { continue }
+    uses = strings.sum(string => string.count(each => each == typed)).with_noun("use", "uses")
+    place = match format {
+      :txt => "line {first + 1}"
+      :json => "[{first}]"
+      :po => "line {2 * first + 2}"
+    }
+
+    shown: Text = if typed == :order_mark { "" } else { " {typed.character}" }
+    expected.push("{typed.code}{shown} {uses} {place} draw it")
+  }
+
+  with_tool(() => {
+    write_file("de.{format.name}", "\u{feff}{contents}")
+    result = run_command("missing font de.{format.name}")
+    expect result.stdout.lines()[1..].map(row => row.words().list().join(" ")) == expected
+    expect result.exit_code == if expected.is_empty() { 0 } else { 1 }
+  })
+}
+
+test "only one byte-order mark is dropped" with scenarios {
+  with_tool(() => {
+    write_file("de.txt", "\u{feff}\u{feff}T")
+    expect run_command("missing font de.txt").stdout.contains("U+FEFF")
+    write_file("de.json", "\u{feff}// A comment.\n[\"T\"]")
+    expect run_command("missing font de.json").stdout == "de.json: nothing is missing\n"
+  })
+}
+
 // A letter of three columns and six rows. It has a row above the line and a row below it.
 type Block = [[Bool; 3]; 6]
 type Letter = a | b | c | acute_a
