@@ -1,6 +1,7 @@
 // These tests run the real main on a simulated machine.
 import json
 import server/scenarios { CommandResult, check_all_or_nothing, read_file, run_command, write_file }
+import ./model { Design, Model }
 
 const sheet = """
   ascent 4
@@ -356,6 +357,71 @@ test "a game gets every pixel, no letters that touch, and what the preview showe
     }
 
     picture = run_command("preview random.sheet {text}").stdout.lines()[1..].map(row => "{row}")
+    baseline = picture.find_where(row => row.ends_with("<")) else panic("no baseline")
+    expect hashes(picture, 0, baseline + 1).sorted() == screen.sorted()
+  })
+}
+
+// The description's fields are named again here, so that renaming one in the program shows.
+data GameGlyph {
+  char: Text,
+  code: Int,
+  advance: Int,
+  top: Int,
+  rows: List<Text>,
+  kerning: Map<Text, Int>,
+}
+
+data GameFont { line_height: Int, ascent: Int, descent: Int, glyphs: List<GameGlyph> }
+GameFont is json.Json
+
+type LetterIndex = Int where 0 <= it < 5
+
+test "a font of any widths, settings and stacks of accents agrees with a slow model" (
+  design: Design,
+  word: [LetterIndex; 6],
+) with scenarios {
+  expected = Model(design)
+  with_tool(() => {
+    write_file("s", expected.sheet)
+    built = run_command("build s -o font.json")
+    expect built.stderr.lines().map(line => "{line}").sorted() == expected.warnings.sorted()
+    expect built.exit_code == if expected.warnings.is_empty() { 0 } else { 1 }
+
+    game = json.decode_strict<GameFont>(read_file("font.json") else "")
+    expect (game.ascent, game.descent) == (expected.ascent, expected.descent)
+    expect game.line_height == expected.ascent + expected.descent
+    expect game.glyphs.map(entry => entry.char) == model.names
+    for at, letter in expected.letters {
+      entry = game.glyphs[at]
+      expect entry.code == 97 + at and entry.advance == letter.width + expected.gap
+      expect hashes(entry.rows, 0, entry.top).sorted() == letter.ink
+      var kerning = Map<Text, Int>()
+      for next, following in expected.letters {
+        amount = expected.kerning(letter, following)
+        if amount != 0 { kerning[model.names[next]] = amount }
+      }
+
+      expect entry.kerning == kerning
+    }
+
+    var screen = List<(Int, Int)>(), pen = 0, text = ""
+    for at, index in word {
+      entry = game.glyphs[index]
+      if at > 0 {
+        pen += game.glyphs[word[at - 1]].kerning.get(entry.char) else 0
+      }
+
+      ink = hashes(entry.rows, pen, entry.top)
+      expect not ink.any(p => screen.any(q => (p.0 - q.0).abs() <= 1 and (p.1 - q.1).abs() <= 1))
+      screen.extend(ink)
+      pen += entry.advance
+      text.add(entry.char)
+    }
+
+    shown = run_command("preview s {text}")
+    expect (shown.stderr, shown.exit_code) == (built.stderr, built.exit_code)
+    picture = shown.stdout.lines()[1..].map(row => "{row}")
     baseline = picture.find_where(row => row.ends_with("<")) else panic("no baseline")
     expect hashes(picture, 0, baseline + 1).sorted() == screen.sorted()
   })
