@@ -23,7 +23,6 @@ data Sketch {
 data AccentSketch { sketch: Sketch, side: Side, pin: (Column, Row) }
 
 type AccentName = first | second | third
-type AccentNames = List<AccentName> where it.size <= 4
 
 // The letters a, b and c are drawn. Then d is made from one of those, and e from any of the four.
 pub data Design {
@@ -33,7 +32,7 @@ pub data Design {
   tuck: Small?,
   letters: [Sketch; 3],
   accents: [AccentSketch; 3],
-  recipes: [(Small, AccentNames); 2],
+  recipes: [(Small, [AccentName?; 4]); 2],  // A generated List would seldom be that long.
 }
 
 // Its cells are (x, y), with y counted up from the baseline.
@@ -108,7 +107,7 @@ pub fn Model.new(design: Design) -> Model {
   for at, (choice, wanted) in design.recipes {
     base = choice % letters.size
     var letter = copy letters[base], request = "compose {names[3 + at]} = {names[base]}"
-    for name in wanted {
+    for name in wanted.filter_map(each => each) {
       accent = design.accents[Int(name)]
       if not letter.anchors.has(accent.side) { continue }
       pin = accent.sketch.at(accent.pin)
