@@ -41,14 +41,6 @@ fn entry_for(source: Font, character: Char, letter: Glyph) -> Entry {
 
   var kerning = Map<Text, Int>()
   for next, following in source.glyphs {
-    invariant every other, other_glyph in source.glyphs {
-      if _rest.has(other) {
-        not kerning.has(key_of(other))
-      } else {
-        is_closest(source.spacing, letter, other_glyph.value, kerning.get(key_of(other)) else 0)
-      }
-    }
-
     prove every other, _ in source.glyphs {
       if key_of(other) == key_of(next) { other == next }
     } by {

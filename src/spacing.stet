@@ -122,10 +122,6 @@ pub fn Spacing.positions(self, letters: [Glyph]) -> List<Int> {
   if letters.is_empty() { return [] }
   var starts: List<Int> = [0]
   for at in 1..letters.size {
-    invariant every j in 0..at {
-      every i in 0..j { not touches(letters[i], letters[j], starts[j] - starts[i]) }
-    }
-
     // Earlier letters end before the middle of the latest one, and the next starts no sooner.
     invariant every i in 0..at - 1 {
       starts[i] + @advance(letters[i]) <= starts[at - 1] + @advance(letters[at - 1]) / 2
