@@ -151,6 +151,9 @@ fn report(problems: [Problem]) {
 
 fn run(command: Command) -> Bool {
   claim if succeeds and command is not :missing(_, _) { has_warned(result) }
+  claim if succeeds and command is :missing(_, _) {
+    any list_missing(_, _) returned is_complete { result == is_complete }
+  }
 
   match command {
     :build(font, options) => build(font.path(), options.out?.path())

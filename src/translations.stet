@@ -85,18 +85,26 @@ fn add_strings(edit found: List<Passage>, node: json.Node, path: Str) {
 
       add_strings(edit found, item, "{path}[{at}]")
     }
-    :object(members) => for at, member in members.list() {
-      invariant if node.is_in_fully_parsed_doc() {
-        texts(found)
-          == texts(old found) + json.name_offsets(source, node.offset())[..at]
-            .flat_map(name => strings_at(source, json.value_offset_of(source, name), depth))
-      }
+    :object(members) => {
+      spec names = json.name_offsets(source, node.offset())
+      spec var done = 0
+      for member in members {
+        invariant if node.is_in_fully_parsed_doc() {
+          0 <= done <= names.size
+            and _rest.remaining_offsets() == names[done..]
+            and texts(found)
+              == texts(old found) + names[..done].flat_map(
+                name => strings_at(source, json.value_offset_of(source, name), depth)
+              )
+        }
 
-      add_strings(
-        edit found,
-        member.value,
-        if path.is_empty() { member.name } else { "{path}.{member.name}" },
-      )
+        add_strings(
+          edit found,
+          member.value,
+          if path.is_empty() { member.name } else { "{path}.{member.name}" },
+        )
+        spec done += 1
+      }
     }
     :null | :bool(_) | :number(_) => {}
     :missing | :raw => panic("the document was parsed whole")
