@@ -36,8 +36,8 @@ SPEC.md is a short brief, so these were decided here. The owner may want them ot
   by a combining accent needs a glyph for that accent. Invisible characters are listed too.
 - Escapes are read only in JSON and PO files. A PO file's header is left out, and its octal and hex
   escapes are refused. JSON may have comments and repeated keys, and may nest 100 deep.
-- A line of a PO file holds one string, with nothing after it, and ends with LF or CR LF. Any other is
-  refused. Only the first entry can be the header.
+- A line of a PO file holds one string, with nothing after it, and ends with LF or CR LF. Any other
+  is refused. Only the first entry can be the header.
 - `missing` prints no list if any of its files can't be read.
 - A preview draws a box for a missing character and a space for a tab. It grows to show a tall letter
   whole, and never breaks a word.

@@ -84,22 +84,58 @@ any other file as plain text. For each character that the font lacks, it says wh
 and whether it can be composed from what's already drawn.
 
 ## What's proved, and what's tested
-Proved, for any shapes:
-- With the calculated spacing, the ink of two letters on a line never touches, even diagonally,
+**The font description.** Proved, from the drawings that were read to the bytes of the JSON:
+- It has the sheets' ascent and descent, and one entry for each letter that's drawn or composed.
+- An entry's `rows` and `top` give just that letter's pixels, at their height above the baseline.
+  Its `advance` is the width of its ink plus the gap, or for a space its drawn width plus the gap.
+- Every pair is closed up as far as "Spacing" above allows, and no further. `kerning` has each pair
+  that's closed up, and no other.
+- A game that draws as described above never makes two letters of a line touch, even diagonally,
   whether they're neighbors or not.
-- A pair keeps the gap, and one column closer would break the gap or the limit on closing up. That
-  the limit is the one described above is only tested.
-- Adding an accent gives just the pixels of the letter and of the accent at its anchor. However many
-  are stacked, the base and every accent are there whole.
-- Trimming a letter loses no pixel, and nor does painting a letter or a line onto its grid. That the
-  grid is large enough is checked on every call.
-- The letters found to be too tall are just those with ink above or below the line.
-- The characters found to be missing are just those in a translation's text that have no glyph,
-  apart from tabs and line breaks.
 
-Only tested: reading sheets and translations, choosing recipes, breaking lines, and writing out the
-description, previews and reports. One test draws random fonts from their JSON as a game would, and
-checks the pixels, the spacing and the preview. Another kills a build, cuts its power and fails its
-disk, and checks that the description is the old one or the new one.
+The names of an entry's fields, and that `rows` has no blank row at the top or bottom, are only
+tested.
+
+**Accents.** Proved:
+- A composed letter has just the pixels of its base and its accents, however many are stacked. Each
+  accent's pin is on its anchor, and its own anchors move with it.
+- A sheet's own recipe is the one that's followed, and a drawn letter is never replaced.
+- A recipe is refused only if its base, an accent or an anchor isn't there.
+
+Choosing Unicode's recipe, finding overlaps, and that a sound font is accepted as a whole are only
+tested.
+
+**Tall letters.** It's proved that the letters found to be too tall are just those with ink above or
+below the line. When `build` or `preview` does its job, it's proved to print a warning with the name
+and place of each, and to exit with 1 if there are any. The number of rows in a warning is only
+tested.
+
+**Previews.** It's proved that the letters' positions keep them apart, and that painting a line onto
+its grid loses no pixel. That the grid is large enough is checked on every call. Breaking lines and
+printing the grid are only tested.
+
+**Missing characters.** Proved:
+- The text of a plain file is all its lines, and that of a JSON file is all its strings but the
+  keys. JSON that has comments or trailing commas is only tested.
+- The text of a PO file is the strings of its `msgstr`s, apart from the header's, and a line that
+  can't be read refuses the file. Telling a comment from a string, and splitting one line into its
+  keyword and its unescaped string, are only tested.
+- The characters found to be missing are just those in that text that have no glyph, apart from tabs
+  and line breaks. Each gets a row with its count and the first place that it's used.
+- `missing` exits with 0 only if none was found, in any file.
+
+Choosing a format by the file's name, the path that names a JSON string, the advice, and laying out
+and printing the rows are only tested.
+
+**Files.** It's proved that the only write is that of the description, and that it starts only after
+the whole font has compiled and `--out` has been found not to be one of its sheets. That the
+description reaches the file, and is whole there, is only tested: a test kills a build, cuts its
+power and fails its disk, and checks that the description is the old one or the new one.
+
+**Reading sheets,** and the places of their mistakes, are only tested.
+
+Generated tests run the real commands on random fonts, with any widths, settings and stacks of
+accents, and compare the description, the warnings and the preview with a slow model. Others read
+random JSON, PO and plain files, and check each string, count and place.
 
 Every pair is measured, so 2,000 letters build in under a second, and 20,000 in about half a minute.

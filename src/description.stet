@@ -41,10 +41,9 @@ fn entry_for(source: Font, character: Char, letter: Glyph) -> Entry {
 
   var kerning = Map<Text, Int>()
   for next, following in source.glyphs {
+    // No other character has this key, so no pair's kerning is overwritten.
     prove every other, _ in source.glyphs {
       if key_of(other) == key_of(next) { other == next }
-    } by {
-      keys_differ(other, next)
     }
 
     amount = source.spacing.kerning(letter, following.value)
@@ -145,9 +144,4 @@ spec fn hashes_touch(left: Entry, right: Entry, distance: Int) -> Bool {
       }
     }
   }
-}
-
-// No two characters have the same key in a kerning table.
-proof fn keys_differ(a: Char, b: Char) {
-  claim if key_of(a) == key_of(b) { a == b }
 }
