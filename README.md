@@ -127,10 +127,10 @@ printing the grid are only tested.
 Choosing a format by the file's name, the path that names a JSON string, the advice, and laying out
 and printing the rows are only tested.
 
-**Files.** It's proved that the only write is that of the description, and that it starts only after
-the whole font has compiled and `--out` has been found not to be one of its sheets. That the
-description reaches the file, and is whole there, is only tested: a test kills a build, cuts its
-power and fails its disk, and checks that the description is the old one or the new one.
+**Files.** It's proved that a file is written only after the whole font has compiled, and that file
+has been found not to be one of its sheets. That the description reaches the file, and is whole
+there, is only tested: a test kills a build, cuts its power and fails its disk, and checks that the
+description is the old one or the new one.
 
 **Reading sheets,** and the places of their mistakes, are only tested.
 
