@@ -1,4 +1,5 @@
 // These tests run the real main on a simulated machine.
+import file_details
 import json
 import server/scenarios { CommandResult, check_all_or_nothing, read_file, run_command, write_file }
 import ./model { Design, Model }
@@ -117,6 +118,16 @@ test "the description never replaces a sheet" with scenarios {
     expect run_command("build a.txt -o font/a.sheet")
       == refused("font/a.sheet: --out can't be a sheet")
     expect read_file("a.txt") == sheet and read_file("font/a.sheet") == sheet
+  })
+}
+
+test "the description doesn't replace another font's sheet through a link" with scenarios {
+  with_tool(() => {
+    write_file("bold.sheet", sheet)
+    file_details.make_symlink("bold.sheet", "font.json")
+    result = run_command("build font -o font.json")
+    expect read_file("bold.sheet") == sheet
+    expect result == refused("font.json: --out can't be a sheet")
   })
 }
 
