@@ -131,6 +131,39 @@ test "the description doesn't replace another font's sheet through a link" with 
   })
 }
 
+// The font that's built is in a.txt. On some disks, a.SHEET is another name for a.sheet.
+table Target  | path: Str      | is_sheet: Bool {
+  own_sheet   | "a.txt"        | true
+  other_sheet | "font/b.sheet" | true
+  in_capitals | "font/B.SHEET" | true
+  plain       | "font/b.json"  | false
+  looks_alike | "b.sheet.json" | false
+}
+
+test "however --out leads to a file, it's written unless it's a sheet" with scenarios {
+  target = each(Target.all)
+  is_there = target == :own_sheet or each(true, false)
+  links = each(0..=2)
+  with_tool(() => {
+    write_file("a.txt", sheet)
+    if is_there { write_file(target.path, sheet) }
+    var out: Text = target.path
+    for link in 0..links {
+      file_details.make_symlink(system.any_path(out), system.any_path("link{link}"))
+      out = "link{link}"
+    }
+
+    earlier = read_file(target.path)
+    result = run_command("build a.txt -o {out}")
+    if target.is_sheet {
+      expect read_file(target.path) == earlier
+      expect result == refused("{out}: --out can't be a sheet")
+    } else {
+      expect read_file(target.path) == described and result == CommandResult {}
+    }
+  })
+}
+
 test "whatever fails, the description is the old one or the new one" with scenarios {
   with_tool(() => {
     write_file("font.json", "old")
