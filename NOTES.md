@@ -30,7 +30,7 @@ SPEC.md is a short brief, so these were decided here. The owner may want them ot
 - Unicode's recipe starts from the most complete letter in the font, so ớ is made from ơ if there is
   one. An anchor takes one accent.
 - A letter with no ink keeps the width that it was drawn with, and its advance includes the gap.
-- `--out` can't name one of the font's sheets, or any .sheet file.
+- `--out` can't lead to one of the font's sheets, or to any .sheet or .SHEET file, even by a link.
 - Sheets and translations have to be UTF-8, with or without a byte-order mark.
 - Translations and sentences aren't normalized, since a game may not do that. So an e that's followed
   by a combining accent needs a glyph for that accent. Invisible characters are listed too.

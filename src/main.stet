@@ -1,5 +1,6 @@
 // The command line. Each command returns whether all was well, or fails if it couldn't do its job.
 import cli
+import file_details
 import io
 import system
 import ./coverage
@@ -76,6 +77,18 @@ spec fn is_other_file(sheet: Path, out: Path) -> Bool {
   any io.is_same_file(a, b) returned is_same { a == sheet and b == out and not is_same }
 }
 
+// The file that a save would replace. Resolving a link is denied where a save wouldn't follow it to
+// a file, as with a link to standard output.
+fn destination(out: Path) -> Path {
+  file_details.resolve_link(out) catch io.Error { reason: :denied, .. } { out }
+}
+
+// On some disks, a.SHEET is another name for a.sheet.
+fn has_sheet_name(path: Path) -> Bool {
+  name: Text = "{path}"
+  name.lower_ascii().ends_with(inputs.sheet_extension)
+}
+
 fn refuse_to_overwrite_sheets(font_path: Path, out: Path) {
   claim if succeeds {
     any inputs.sheet_paths(from) returned listed {
@@ -83,9 +96,8 @@ fn refuse_to_overwrite_sheets(font_path: Path, out: Path) {
     }
   }
 
-  name: Text = "{out}"
-  refusal = rejected(name, "--out can't be a sheet")
-  if name.ends_with(inputs.sheet_extension) { fail refusal }
+  refusal = rejected("{out}", "--out can't be a sheet")
+  if has_sheet_name(out) or has_sheet_name(destination(out)) { fail refusal }
   sheets = inputs.sheet_paths(font_path)
   for at, sheet in sheets {
     invariant every earlier in sheets[..at] { is_other_file(earlier, out) }

@@ -7,6 +7,12 @@ example=$(dirname "$0")/../example
 grep -qF '"char":"é","code":233,"advance":5,"top":8,"rows":["..#.",".#..","....",".##.",' font.json
 "$PROGRAM" build "$example/font" | cmp - font.json
 
+# --out may be a link to standard output, whether that's a pipe or a file.
+ln -s /dev/stdout piped
+"$PROGRAM" build "$example/font" -o piped | cmp - font.json
+"$PROGRAM" build "$example/font" -o piped > redirected
+cmp redirected font.json
+
 "$PROGRAM" preview "$example/font" --blocks > samples
 grep -qF 'Zażółć gęślą jaźń!' samples
 
