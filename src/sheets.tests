@@ -103,3 +103,9 @@ test "an accent has one pin and a letter has none, and no anchor is marked twice
     "s:1: expected the accents' anchor first, which is one of top, bottom, left, right, middle, ogonek",
   ]
 }
+
+const stray_return = "a line has to end with LF or CR LF, and not with CR alone"
+
+test "a comment that ends with CR alone doesn't hide the letters after it" {
+  expect problems_in("// Greek\rletters π\r###\r#.# <\r") == ["s:1: {stray_return}"]
+}
