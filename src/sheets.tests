@@ -109,3 +109,25 @@ const stray_return = "a line has to end with LF or CR LF, and not with CR alone"
 test "a comment that ends with CR alone doesn't hide the letters after it" {
   expect problems_in("// Greek\rletters π\r###\r#.# <\r") == ["s:1: {stray_return}"]
 }
+
+// Converting a Windows file to Windows line endings again doubles its CRs.
+table Ending | text: Str {
+  unix       | "\n"
+  windows    | "\r\n"
+  doubled    | "\r\r\n"
+  old_mac    | "\r"
+}
+
+test "whatever its lines end with, a sheet is read whole or refused" (endings: [Ending; 7]) {
+  lines = ["sample a b", "gap 2", "// Letters", "letters a", "// Top", "#.", "## <", "compose á"]
+  var text = ""
+  for at, ending in endings { text.add(lines[at] + ending.text) }
+  text.add(lines[7])
+
+  if endings.find(:old_mac) is some(at) {
+    expect problems_in(text) == ["s:{at + 1}: {stray_return}"]
+  } else {
+    expect problems_in(text).is_empty()
+    expect read_sheet(text) == read_sheet(lines.join("\n"))
+  }
+}
