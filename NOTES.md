@@ -32,12 +32,14 @@ SPEC.md is a short brief, so these were decided here. The owner may want them ot
 - A letter with no ink keeps the width that it was drawn with, and its advance includes the gap.
 - `--out` can't lead to one of the font's sheets, or to any .sheet or .SHEET file, even by a link.
 - Sheets and translations have to be UTF-8, with or without a byte-order mark.
+- Lines end with LF or CR LF. A sheet or a PO file is refused if one ends with CR alone. In a plain
+  file, a CR alone needs no glyph, and doesn't count in line numbers.
 - Translations and sentences aren't normalized, since a game may not do that. So an e that's followed
   by a combining accent needs a glyph for that accent. Invisible characters are listed too.
 - Escapes are read only in JSON and PO files. A PO file's header is left out, and its octal and hex
   escapes are refused. JSON may have comments and repeated keys, and may nest 100 deep.
-- A line of a PO file holds one string, with nothing after it, and ends with LF or CR LF. Any other
-  is refused. Only the first entry can be the header.
+- A line of a PO file holds one string, with nothing after it. Any other is refused. Only the first
+  entry can be the header.
 - `missing` prints no list if any of its files can't be read.
 - A preview draws a box for a missing character and a space for a tab. It grows to show a tall letter
   whole, and never breaks a word.

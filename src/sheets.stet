@@ -50,6 +50,13 @@ pub type Sheets {
 pub fn Sheets.new() -> Sheets { Sheets {} }
 
 pub fn Sheets.read(edit self, file: Str, text: Str) {
+  // A line that ends with CR alone runs on into the next, so a comment or a sample would hide that.
+  if text.lines().find_where(line => line.trim().has('\r')) is some(index) {
+    message = "a line has to end with LF or CR LF, and not with CR alone"
+    @problems.push(Problem { place: "{file}:{index + 1}", message })
+    return
+  }
+
   for statement in statements(file, text) {
     @apply(statement) catch problem { @problems.push(problem) }
   }
