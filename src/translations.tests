@@ -70,6 +70,11 @@ test "a line that has more than one string is refused" {
     == ["error: de.po:1: this isn't a line of a PO file, or it has an unknown escape"]
 }
 
+test "a plural form that lacks its outer quotes is refused" {
+  expect found_in("pl.po", `msgstr[0] Otwórz "%s"`)
+    == ["error: pl.po:1: this isn't a line of a PO file, or it has an unknown escape"]
+}
+
 test "only the first entry can be the header, and only if it has an empty msgid and nothing else" {
   expect found_in("de.po", `msgstr "ä"`) == ["line 1: ä"]
   expect found_in("de.po", "msgid \"\"\nmsgstr \"h\"\nmsgid \"\"\nmsgstr \"ä\"") == ["line 4: ä"]
