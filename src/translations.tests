@@ -75,6 +75,19 @@ test "a plural form that lacks its outer quotes is refused" {
     == ["error: pl.po:1: this isn't a line of a PO file, or it has an unknown escape"]
 }
 
+test "text outside the quotes is never passed over, wherever it is on a line" {
+  keyword = each("", "msgctxt", "msgid", "msgid_plural", "msgstr", "msgstr[0]", "msgstr[12]")
+  line = "{keyword} \"\""
+  expect not found_in("de.po", "msgid \"a\"\n{line}").any(found => found.starts_with("error"))
+
+  // The last place but one is between the quotes.
+  at = each(0..=line.size)
+  if at == line.size - 1 { return }
+  stray = each("ä", " zu ", "[ä]")
+  expect found_in("de.po", "msgid \"a\"\n{line[..at]}{stray}{line[at..]}")
+    == ["error: de.po:2: this isn't a line of a PO file, or it has an unknown escape"]
+}
+
 test "only the first entry can be the header, and only if it has an empty msgid and nothing else" {
   expect found_in("de.po", `msgstr "ä"`) == ["line 1: ä"]
   expect found_in("de.po", "msgid \"\"\nmsgstr \"h\"\nmsgid \"\"\nmsgstr \"ä\"") == ["line 4: ä"]
