@@ -114,14 +114,19 @@ fn add_strings(edit found: List<Passage>, node: json.Node, path: Str) {
 type PoField = context | id | plural_id | translation
 
 fn PoField.parse(keyword: Str) -> PoField? {
-  claim (result == :translation) == (keyword == "msgstr" or keyword.starts_with("msgstr["))
+  // A msgstr is never taken for an id, nor an id for a msgstr.
+  claim if result is some(field) { (field == :translation) == keyword.starts_with("msgstr") }
+  claim if keyword == "msgstr" { result == :translation }
 
   match keyword {
     "msgctxt" => :context
     "msgid" => :id
     "msgid_plural" => :plural_id
     "msgstr" => :translation
-    else => if keyword.starts_with("msgstr[") { :translation } else { none }
+    else => {
+      form = try (try keyword.strip_prefix("msgstr[")).strip_suffix("]")
+      if form.trim().parse_digits(10) is none { none } else { :translation }
+    }
   }
 }
 
