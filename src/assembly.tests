@@ -58,6 +58,11 @@ test "a base may be composed, before or after it's used" {
   expect picture(cyrillic, 'ё') == "#.# ... ### ##. .##"
 }
 
+test "a letter with two accents starts from the drawn letter that has one of them" {
+  squat = "letters ê\n###\n...\n##.\n#B# <\n\naccents bottom dot_below\n+\n#\n\ncompose ệ"
+  expect picture(squat, 'ệ') == "### ... ##. ### .#."
+}
+
 test "a stack of accents that's too tall is reported, and kept whole" {
   request = each("compose ế", "compose ế ê")
   expect picture(request, 'ế') == "...# ..#. .... .#.. #.#. .... ###. ##.. .##."
