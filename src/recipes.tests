@@ -25,6 +25,45 @@ test "the most complete letter in the font is the base, but never the letter its
   expect parts_of('\u{212b}', "AÅ") == "Å"
 }
 
+// The accented letters of Latin and Greek, apart from those that NFC replaces.
+fn accented_letters() -> List<Char> {
+  var letters = List<Char>()
+  for code in 0xc0..0x2000 {
+    letter = Char.of(u32(code)) else continue
+    is_accented = unicode.nfd("{letter}") != "{letter}" and unicode.nfc("{letter}") == "{letter}"
+    if is_accented and (code < 0x400 or code >= 0x1e00) { letters.push(letter) }
+  }
+
+  letters
+}
+
+test "every letter that one more accent would complete is used as the base" {
+  for base in accented_letters() {
+    for code in 0x300..0x370 {
+      mark = Char.of(u32(code)) else continue
+      if unicode.nfd("{mark}") != "{mark}" { continue }
+      [whole] = unicode.nfc("{base}{mark}").char_list() else continue
+      expect parts_of(whole, "{base}") == "{base} + {mark_name(mark)}"
+    }
+  }
+}
+
+// The accents of ǖ and ṻ go on in opposite orders, so ū is no base for ǖ.
+test "whichever accented letter the font has, a recipe spells its letter" {
+  letters = accented_letters()
+  for whole in letters {
+    parts = unicode.nfd("{whole}")
+    for other in letters {
+      recipe = standard(whole, letter => letter == other) else panic("no recipe")
+      if recipe.base != other { continue }
+      marks = recipe.accents.filter_map(
+        name => NamedMark.from_name(name)?.character else labels.parse(name)
+      )
+      expect unicode.nfd("{other}" + marks.map(mark => "{mark}").join("")) == parts
+    }
+  }
+}
+
 test "an accent has one name" {
   expect accent_name(each("acute", "U+0301", "U+301")) == "acute"
   expect accent_name("U+030f") == "U+030F"
