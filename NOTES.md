@@ -28,7 +28,7 @@ SPEC.md is a short brief, so these were decided here. The owner may want them ot
 - The order of sheets and statements matters only to the order of samples and messages. A folder's
   sheets are read by name, and its hidden files and subfolders are left out.
 - Unicode's recipe starts from the most complete letter in the font, so ớ is made from ơ if there is
-  one. An anchor takes one accent.
+  one, and ệ from ẹ or else ê. That base needs the anchor, and an anchor takes one accent.
 - A letter with no ink keeps the width that it was drawn with, and its advance includes the gap.
 - `--out` can't lead to one of the font's sheets, or to any .sheet or .SHEET file, even by a link.
 - Sheets and translations have to be UTF-8, with or without a byte-order mark.

@@ -44,6 +44,27 @@ table without_dot(letter: Char) -> Char {
   else             => letter
 }
 
+// A letter's marks, shared between its base and the accents that are put on that.
+data Split { in_base: List<Char>, added: List<Char> }
+
+// Every split that leaves the base a mark. The fullest bases come first, and among those, the ones
+// with the earliest marks.
+fn splits(marks: [Char]) -> List<Split> {
+  var found: List<Split> = [Split { in_base: [], added: [] }]
+  for mark in marks {
+    found = found.flat_map(split => [
+      Split { ..split, in_base: split.in_base + [mark] },
+      Split { ..split, added: split.added + [mark] },
+    ])
+  }
+
+  found.filter(split => not split.in_base.is_empty()).sorted_by(split => split.added.size)
+}
+
+fn with_marks(letter: Char, marks: [Char]) -> Text {
+  "{letter}" + marks.map(mark => "{mark}").join("")
+}
+
 // The recipe that Unicode gives, or none if the character has no parts. It starts from the most
 // complete letter that the font has, so ớ is made from ơ if there is one, and otherwise from o.
 pub fn standard(character: Char, font_has: fn(Char) -> Bool) -> Recipe? {
@@ -54,10 +75,13 @@ pub fn standard(character: Char, font_has: fn(Char) -> Bool) -> Recipe? {
   // A Korean syllable has parts too, but they aren't accents.
   if marks.any(mark => unicode.category(mark) is :other_letter) { return none }
 
-  for used in reverse 2..=parts.size {
-    start = parts[..used].map(part => "{part}").join("")
-    if unicode.nfc(start).char_list() is [base] and base != character and font_has(base) {
-      return Recipe { base, accents: parts[used..].map(mark => mark_name(mark)) }
+  for split in splits(marks) {
+    [base] = unicode.nfc(with_marks(parts[0], split.in_base)).char_list() else continue
+
+    // Accents on the same side can't change places: ū with a diaeresis is ṻ, and not ǖ.
+    is_same_letter = unicode.nfd(with_marks(base, split.added)).char_list() == parts
+    if is_same_letter and base != character and font_has(base) {
+      return Recipe { base, accents: split.added.map(mark => mark_name(mark)) }
     }
   }
 

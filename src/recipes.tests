@@ -22,6 +22,8 @@ test "an i or a j loses its dot only to an accent above" {
 test "the most complete letter in the font is the base, but never the letter itself" {
   expect parts_of('ớ', "oớ") == "o + horn + acute"
   expect parts_of('ớ', "oơớ") == "ơ + acute"
+  expect parts_of('ệ', "eêẹ") == "ẹ + circumflex"
+  expect parts_of('ᾄ', "αᾳᾀ") == "ᾀ + acute"
   expect parts_of('\u{212b}', "AÅ") == "Å"
 }
 
