@@ -49,6 +49,13 @@ test "a folder's sheets make one font, and its other files are left out" with sc
   })
 }
 
+test "a subfolder is left out, even if it's named like a sheet" with scenarios {
+  with_tool(() => {
+    write_file("font/old.sheet/a.sheet", sheet)
+    expect run_command("build font") == CommandResult { stdout: described }
+  })
+}
+
 test "a letter that exceeds the line height is reported, and written whole" with scenarios {
   with_tool(() => {
     write_file(
