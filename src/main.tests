@@ -56,6 +56,34 @@ test "a subfolder is left out, even if it's named like a sheet" with scenarios {
   })
 }
 
+type EntryKind = file | folder | link_to_file | link_to_folder | broken_link
+
+test "just a folder's visible .sheet files are read, and none is passed over" with scenarios {
+  name = each("b.sheet", ".b.sheet", "b.sheet~", "b")
+  kind = each(EntryKind.all)
+  with_tool(() => {
+    extra = "letters x\n# <"
+    write_file("font/parts/x", extra)
+    path = system.any_path("font/{name}")
+    match kind {
+      :file => write_file("font/{name}", extra)
+      :folder => write_file("font/{name}/x.sheet", extra)
+      :link_to_file => file_details.make_symlink("parts/x", path)
+      :link_to_folder => file_details.make_symlink("parts", path)
+      :broken_link => file_details.make_symlink("parts/gone", path)
+    }
+
+    result = run_command("build font")
+    if name != "b.sheet" or kind is :folder | :link_to_folder {
+      expect result == CommandResult { stdout: described }
+    } else if kind == :broken_link {
+      expect result == refused("font/b.sheet: no such file or folder")
+    } else {
+      expect result.exit_code == 0 and result.stdout.contains(`"char":"x"`)
+    }
+  })
+}
+
 test "a letter that exceeds the line height is reported, and written whole" with scenarios {
   with_tool(() => {
     write_file(
