@@ -14,12 +14,16 @@ pub fn read_text(path: Path) -> Text {
   fail rejected("{path}", "this isn't UTF-8 text")
 }
 
+fn is_folder(path: Path) -> Bool { io.stat(path)?.kind == :folder }
+
 // A font is one sheet, or a folder of them.
 pub fn sheet_paths(path: Path) -> List<Path> {
-  if io.stat(path)?.kind != :folder { return [path] }
+  if not is_folder(path) { return [path] }
   var paths = List<Path>()
   for name in io.list_names(path) {
-    if name.ends_with(sheet_extension) and not name.starts_with(".") { paths.push("{path}/{name}") }
+    if not name.ends_with(sheet_extension) or name.starts_with(".") { continue }
+    entry: Path = "{path}/{name}"
+    if not is_folder(entry) { paths.push(entry) }
   }
 
   if paths.is_empty() {
