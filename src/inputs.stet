@@ -33,8 +33,28 @@ pub fn sheet_paths(path: Path) -> List<Path> {
   paths
 }
 
+// Whether the file's text has been passed to the sheets' reader.
+spec fn has_been_read(sheet: Path) -> Bool {
+  any read_text(from) returned text {
+    from == sheet and any Sheets.read(_, _, given) returned _ { given == text }
+  }
+}
+
 pub fn read_font(path: Path) -> Font {
+  // No sheet that's found is passed over.
+  claim if succeeds {
+    any sheet_paths(from) returned listed {
+      from == path and every sheet in listed { has_been_read(sheet) }
+    }
+  }
+
   var source = Sheets()
-  for sheet in sheet_paths(path) { source.read("{sheet}", read_text(sheet)) }
+  paths = sheet_paths(path)
+  for at, sheet in paths {
+    invariant every earlier in paths[..at] { has_been_read(earlier) }
+
+    source.read("{sheet}", read_text(sheet))
+  }
+
   font.compile("{path}", source)
 }

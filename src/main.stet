@@ -36,12 +36,13 @@ Build is cli.Cli { out as "-o --out FILE" }
 Preview is cli.Cli { width as "-w --width PIXELS", blocks as "-b --blocks" }
 
 // There's one way to change a file. It's taken only when the whole font has compiled, and the file
-// has been found not to be a sheet.
+// has been found not to be one of that font's sheets.
 claim never uses files except [files.read, io.save_or_print]
 
 claim before io.save_or_print(out, _) {
-  inputs.read_font returned _
-    and if out is some(path) { refuse_to_overwrite_sheets(_, path) returned _ }
+  any inputs.read_font(font_path) returned _ {
+    if out is some(path) { refuse_to_overwrite_sheets(font_path, path) returned _ }
+  }
 }
 
 // Whether the font has been read, and its tall letters reported. All is well only if it has none.
