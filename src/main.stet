@@ -5,6 +5,7 @@ import io
 import system
 import ./coverage
 import ./description
+import ./font { Font }
 import ./inputs
 import ./labels
 import ./preview
@@ -133,6 +134,17 @@ fn show_preview(font_path: Path, given: [Text], options: Preview) -> Bool {
   warnings.is_empty()
 }
 
+// Whether all that was found in the file's text has been looked up in the font.
+spec fn has_checked(source: Font, file: cli.File) -> Bool {
+  any inputs.read_text(from) returned text {
+    from == file.path() and any translations.passages(name, given) returned found {
+      name == file.text() and given == text and any coverage.lacking(used, passages) returned _ {
+        identical(used, source) and passages == found
+      }
+    }
+  }
+}
+
 // Nothing is printed unless every file can be read, so a list is never partial.
 fn list_missing(font_path: Path, files: [cli.File]) -> Bool {
   // All is well only if nothing was found to be missing, in any of the files.
@@ -141,9 +153,17 @@ fn list_missing(font_path: Path, files: [cli.File]) -> Bool {
       and result == every coverage.lacking(_, _) returned found { found.is_empty() }
   }
 
+  claim if succeeds {
+    any inputs.read_font(from) returned font {
+      from == font_path and every file in files { has_checked(font, file) }
+    }
+  }
+
   font = inputs.read_font(font_path)
   var listing = "", is_complete = true
-  for file in files {
+  for at, file in files {
+    invariant every earlier in files[..at] { has_checked(font, earlier) }
+
     passages = translations.passages(file.text(), inputs.read_text(file.path()))
     lacking = coverage.lacking(font, passages)
     listing.add(coverage.report(font, file.text(), lacking))
