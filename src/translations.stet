@@ -203,6 +203,14 @@ fn from_po(file: Str, text: Str) -> List<Passage> {
     every each in text.lines() { is_po_comment(each) or string_on(each) is not none }
   }
 
+  // A file is refused only for such a line, or for a string that comes before any keyword.
+  claim if fails {
+    any at, each in text.lines() {
+      not is_po_comment(each)
+        and (string_on(each) is none or fields_in(text.lines(), at + 1).is_empty())
+    }
+  }
+
   lines = text.lines()
   var found = List<Passage>(), field: PoField? = none, fields_seen = 0, is_header = true
   for index, source in lines {
