@@ -8,6 +8,21 @@ SPEC.md is a short brief, so these were decided here. The owner may want them ot
   reported, and the command exits with 1.
 - **How close is too close?** Shapes alone would let a full stop slide so far under a T that the
   letters on either side of it met. So a pair closes up by at most half of either letter's advance.
+- **Should an accent that can't be seen be reported?** One on the middle anchor isn't, even if its
+  letter hides all of it, and nor is one with no ink. So ł can come out just like l, with no warning.
+- **Should a drawn base win over a composed one?** It doesn't. In a font that draws ê and composes ẹ,
+  ệ is made from ẹ, so it may not match ê. `compose ệ = ê + dot_below` makes it match.
+- **Do the translations come in other formats?** Only JSON's and PO's escapes are read. So in a
+  .jsonc, .arb, .properties or .xml file, a € that's written as `\u20ac` or `&#8364;` isn't listed.
+- **Does the game show the msgid where a msgstr is empty?** gettext does, but msgids aren't checked.
+- **Should all that gettext allows be read?** Octal and hex escapes, a comment after a string, two
+  strings on a line and a keyword on a line by itself are refused.
+- **Does any text need a separate accent, as Russian stress marks do?** Every glyph moves the pen, so
+  one can't sit on the letter before it. `missing` advises NFC, even where that has no such letter.
+- **Should a folder's .SHEET files be read?** Only .sheet ones are, and nothing says that others were
+  left out.
+- **Should lines be kept apart too?** They aren't. Ink in one line's lowest row can touch ink in the
+  next one's highest, unless the ascent has a row to spare.
 
 ## Rules that must always hold
 1. The ink of two letters on a line never touches, even diagonally.
@@ -26,7 +41,8 @@ SPEC.md is a short brief, so these were decided here. The owner may want them ot
 - A character or an accent can be defined only once. A setting may be repeated with the same value,
   and is at most 1000.
 - The order of sheets and statements matters only to the order of samples and messages. A folder's
-  sheets are read by name, and its hidden files and subfolders are left out.
+  sheets are read by name, and its hidden files and subfolders are left out. A link to a sheet
+  outside the folder is refused.
 - Unicode's recipe starts from the most complete letter in the font, so ớ is made from ơ if there is
   one, and ệ from ẹ or else ê. That base needs the anchor, and an anchor takes one accent.
 - A letter with no ink keeps the width that it was drawn with, and its advance includes the gap.
@@ -42,4 +58,4 @@ SPEC.md is a short brief, so these were decided here. The owner may want them ot
   entry can be the header.
 - `missing` prints no list if any of its files can't be read.
 - A preview draws a box for a missing character and a space for a tab. It grows to show a tall letter
-  whole, and never breaks a word.
+  whole, and never breaks a word. A break drops one space, and any others may run past the width.

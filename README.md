@@ -111,31 +111,34 @@ and place of each, and to exit with 1 if there are any. The number of rows in a 
 tested.
 
 **Previews.** It's proved that the letters' positions keep them apart, and that painting a line onto
-its grid loses no pixel. That the grid is large enough is checked on every call. Breaking lines and
-printing the grid are only tested.
+its grid loses no pixel. That the grid is large enough is checked on every call. That a preview paints
+the right letters at those positions, breaking lines and printing the grid are only tested.
 
 **Missing characters.** Proved:
 - The text of a plain file is all its lines, and that of a JSON file is all its strings but the
   keys. JSON that has comments or trailing commas is only tested.
-- The text of a PO file is the strings of its `msgstr`s, apart from the header's, and a line that
-  can't be read refuses the file. Telling a comment from a string, and splitting one line into its
-  keyword and its unescaped string, are only tested.
+- The text of a PO file is the strings of its `msgstr`s, apart from the header's. A line that can't
+  be read refuses the file, and nothing else does but a string before the first keyword. Telling a
+  comment from a string, and splitting one line into its keyword and its unescaped string, are only
+  tested.
 - The characters found to be missing are just those in that text that have no glyph, apart from tabs
   and line breaks. Each gets a row with its count and the first place that it's used.
-- `missing` exits with 0 only if none was found, in any file.
+- `missing` looks up the text of every file in the font, and exits with 0 only if nothing is missing.
 
 Choosing a format by the file's name, the path that names a JSON string, the advice, and laying out
 and printing the rows are only tested.
 
 **Files.** It's proved that a file is written only after the whole font has compiled, and that file
-has been found not to be one of its sheets. That the description reaches the file, and is whole
-there, is only tested: a test kills a build, cuts its power and fails its disk, and checks that the
-description is the old one or the new one.
+has been found not to be one of its sheets. That other fonts' sheets are safe too is only tested. So
+is that the description reaches the file, and is whole there: a test kills a build, cuts its power
+and fails its disk, and checks that the description is the old one or the new one.
 
-**Reading sheets,** and the places of their mistakes, are only tested.
+**Reading sheets.** It's proved that no sheet that's found is skipped. Finding a folder's sheets,
+turning their text into the font's drawings, and the places of their mistakes are only tested.
 
 Generated tests run the real commands on random fonts, with any widths, settings and stacks of
 accents, and compare the description, the warnings and the preview with a slow model. Others read
 random JSON, PO and plain files, and check each string, count and place.
 
-Every pair is measured, so 2,000 letters build in under a second, and 20,000 in about half a minute.
+Every pair is measured, even with `tuck 0`, so 2,000 letters build in under a second, and 20,000 in
+about half a minute.
