@@ -133,8 +133,9 @@ has been found not to be one of its sheets. That other fonts' sheets are safe to
 is that the description reaches the file, and is whole there: a test kills a build, cuts its power
 and fails its disk, and checks that the description is the old one or the new one.
 
-**Reading sheets.** It's proved that no sheet that's found is skipped. Finding a folder's sheets,
-turning their text into the font's drawings, and the places of their mistakes are only tested.
+**Reading sheets.** It's proved that the text of every sheet that's found is passed to the reader.
+Finding a folder's sheets, getting their drawings into the font, and the places of their mistakes
+are only tested.
 
 Generated tests run the real commands on random fonts, with any widths, settings and stacks of
 accents, and compare the description, the warnings and the preview with a slow model. Others read
