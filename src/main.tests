@@ -309,6 +309,54 @@ test "missing reads JSON and PO files" with scenarios {
   })
 }
 
+// A sheet that draws each of these letters as one pixel.
+fn sheet_of(letters: Str) -> Text {
+  "ascent 1\ndescent 0\nletters {letters}\n{"# ".repeat(letters.words().count())}<\n"
+}
+
+test "missing reads .arb and .jsonc files as JSON" with scenarios {
+  with_tool(() => {
+    write_file("f.sheet", sheet_of("5"))
+    write_file("a.arb", `{"price": "5\u20ac"}` + "\n")
+    write_file("b.JSONC", "// prices\n" + `{"price": "5"}` + "\n")
+    listing = """
+      a.arb: 1 character is missing
+        U+20AC  €  1 use  price  draw it
+      b.JSONC: nothing is missing
+
+      """
+
+    expect run_command("missing f.sheet a.arb b.JSONC")
+      == CommandResult { exit_code: 1, stdout: listing }
+  })
+}
+
+test "missing reads the escapes of a .properties file, and not of a plain one" with scenarios {
+  with_tool(() => {
+    write_file("f.sheet", sheet_of(`a = \ u 2 0 c 4 1 6`))
+    write_file("a.properties", `a=\\u0416` + "\n" + `a=\u20ac\u20ac\u20` + "\n")
+    write_file("a.txt", `a=\u20ac` + "\n")
+    listing = """
+      a.properties: 1 character is missing
+        U+20AC  €  2 uses  line 2  draw it
+      a.txt: nothing is missing
+
+      """
+
+    expect run_command("missing f.sheet a.properties a.txt")
+      == CommandResult { exit_code: 1, stdout: listing }
+  })
+}
+
+test "missing reads the escapes of an .xml file" with scenarios {
+  with_tool(() => {
+    write_file("f.sheet", sheet_of("< s > / & # ; x 8 3 6 4 1"))
+    write_file("a.xml", "<s>&amp;#x416;</s>\n<s>&#8364;&#x20AC;</s>\n")
+    listing = "a.xml: 1 character is missing\n  U+20AC  €  2 uses  line 2  draw it\n"
+    expect run_command("missing f.sheet a.xml") == CommandResult { exit_code: 1, stdout: listing }
+  })
+}
+
 // The first five need no glyph, or have one. The rest are missing, and are in order of their codes.
 table Typed  | character: Char | code: Str {
   capital_t  | 'T'             | ""
