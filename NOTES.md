@@ -12,8 +12,6 @@ SPEC.md is a short brief, so these were decided here. The owner may want them ot
   letter hides all of it, and nor is one with no ink. So ł can come out just like l, with no warning.
 - **Should a drawn base win over a composed one?** It doesn't. In a font that draws ê and composes ẹ,
   ệ is made from ẹ, so it may not match ê. `compose ệ = ê + dot_below` makes it match.
-- **Do the translations come in other formats?** Only JSON's and PO's escapes are read. So in a
-  .jsonc, .arb, .properties or .xml file, a € that's written as `\u20ac` or `&#8364;` isn't listed.
 - **Does the game show the msgid where a msgstr is empty?** gettext does, but msgids aren't checked.
 - **Should all that gettext allows be read?** Octal and hex escapes, a comment after a string, two
   strings on a line and a keyword on a line by itself are refused.
@@ -29,7 +27,8 @@ SPEC.md is a short brief, so these were decided here. The owner may want them ot
 2. Each pair sits as close as its shapes and the font's settings allow.
 3. An assembled letter has every pixel of its base and of its accents, and no others.
 4. A letter that goes above or below the line is reported, and is never clipped.
-5. Every character that a translation uses and the font lacks is listed, and no other.
+5. Every character that a translation uses and the font lacks is listed, and no other, whether it's
+   written plainly or by one of the escapes in README.md.
 6. A mistake in a sheet is reported with its place, and a failed build harms neither the sheets nor
    the last good font description.
 
@@ -52,8 +51,10 @@ SPEC.md is a short brief, so these were decided here. The owner may want them ot
   file, a CR alone needs no glyph, and doesn't count in line numbers.
 - Translations and sentences aren't normalized, since a game may not do that. So an e that's followed
   by a combining accent needs a glyph for that accent. Invisible characters are listed too.
-- Escapes are read only in JSON and PO files. A PO file's header is left out, and its octal and hex
-  escapes are refused. JSON may have comments and repeated keys, and may nest 100 deep.
+- A PO file's header is left out, and its octal and hex escapes are refused. JSON may have comments
+  and repeated keys, and may nest 100 deep.
+- In a .properties or .xml file, an escape names no character if it's half of a surrogate pair or is
+  above U+10FFFF. Only .properties files have pairs. The u of `\u` and the x of `&#x` are lowercase.
 - A line of a PO file holds one string, with nothing after it. Any other is refused. Only the first
   entry can be the header.
 - `missing` prints no list if any of its files can't be read.

@@ -79,9 +79,21 @@ To draw a glyph, put the top left corner of `rows` at the pen, `top` pixels abov
 move the pen right by `advance`, plus the next character's entry in `kerning` if it has one.
 
 ## Translations
-`missing` reads the strings of a .json file but not its keys, the `msgstr`s of a .po file, and all of
-any other file as plain text. For each character that the font lacks, it says where it's first used
-and whether it can be composed from what's already drawn.
+For each character that the font lacks, `missing` says where it's first used and whether it can be
+composed from what's already drawn. A file's ending, in any case, says how it's read.
+
+| Ending | What counts | Escapes that are read |
+|-|-|-|
+| .json, .jsonc, .arb | The strings, but not the keys | JSON's |
+| .po | The `msgstr`s | `\n`, `\t`, `\r`, `\a`, `\b`, `\v`, `\f`, `\"` and `\\` |
+| .properties | All of it, even keys and comments | `\u20ac`, a surrogate pair of those, and `\\` |
+| .xml | All of it, even tags and comments | `&#8364;`, `&#x20AC;`, `&amp;`, `&lt;`, `&gt;`, `&quot;` and `&apos;` |
+| Any other | All of it, as plain text | None |
+
+A .properties or .xml file is read from left to right, once, so `&amp;#x416;` isn't Ж. Hex digits
+may be in either case. Anything else counts as it's written, including a broken escape and one that
+names no character. So `&nbsp;` isn't checked as U+00A0, and nor is an escaped € in a .yaml or an
+.html file checked as €.
 
 ## What's proved, and what's tested
 **The font description.** Proved, from the drawings that were read to the bytes of the JSON:
@@ -125,8 +137,8 @@ the right letters at those positions, breaking lines and printing the grid are o
   and line breaks. Each gets a row with its count and the first place that it's used.
 - `missing` looks up the text of every file in the font, and exits with 0 only if nothing is missing.
 
-Choosing a format by the file's name, the path that names a JSON string, the advice, and laying out
-and printing the rows are only tested.
+Choosing a format by the file's name, reading .properties and .xml files, the path that names a JSON
+string, the advice, and laying out and printing the rows are only tested.
 
 **Files.** It's proved that a file is written only after the whole font has compiled, and that file
 has been found not to be one of its sheets. That other fonts' sheets are safe too is only tested. So
@@ -139,7 +151,7 @@ are only tested.
 
 Generated tests run the real commands on random fonts, with any widths, settings and stacks of
 accents, and compare the description, the warnings and the preview with a slow model. Others read
-random JSON, PO and plain files, and check each string, count and place.
+random JSON, PO, .properties, .xml and plain files, and check each string and place.
 
 Every pair is measured, even with `tuck 0`, so 2,000 letters build in under a second, and 20,000 in
 about half a minute.

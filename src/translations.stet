@@ -1,5 +1,6 @@
 // Finds the text that a player will see in a translation file.
 import json
+import ./escapes { Syntax }
 import ./problem { Rejected, rejected }
 
 // `place` says where in its file the text is.
@@ -8,10 +9,14 @@ pub data Passage { place: Text, text: Text }
 // The file's name gives its format. One that isn't known is read as plain text.
 pub fn passages(file: Str, text: Str) -> List<Passage> {
   name = file.lower_ascii()
-  if name.ends_with(".json") {
+  if name.ends_with(".json") or name.ends_with(".jsonc") or name.ends_with(".arb") {
     from_json(file, text)
   } else if name.ends_with(".po") {
     from_po(file, text)
+  } else if name.ends_with(".properties") {
+    from_escaped_text(text, :properties)
+  } else if name.ends_with(".xml") {
+    from_escaped_text(text, :xml)
   } else {
     from_plain_text(text)
   }
@@ -29,6 +34,13 @@ fn from_plain_text(text: Str) -> List<Passage> {
 
   var found = List<Passage>()
   for index, line in text.lines() { found.push(on_line(index, line)) }
+  found
+}
+
+// The lines are split first, so an escaped line break doesn't count in the places.
+fn from_escaped_text(text: Str, syntax: Syntax) -> List<Passage> {
+  var found = from_plain_text(text)
+  for edit passage in found { passage.text = syntax.unescape(passage.text) }
   found
 }
 

@@ -1,6 +1,6 @@
 #!/bin/sh
-# Runs the built program, $PROGRAM, on 2,000 letters, which make four million pairs, and on a
-# translation of 200,000 lines.
+# Runs the built program, $PROGRAM, on 2,000 letters, which make four million pairs, and on
+# translations of 200,000 lines and of one very long line.
 set -e
 
 # The letters are 7 by 7, with random ink, and have the codes from U+4E00 up.
@@ -28,6 +28,15 @@ code=0
 [ "$code" = 1 ]
 grep -qF 'large.txt: 1 character is missing' listing
 grep -qF 'line 200001' listing
+
+# Each of these is one line, with a million broken escapes and then a sound one.
+awk 'BEGIN { for (i = 0; i < 1000000; i++) printf "&#1"; print "&#x20AC;" }' > large.xml
+awk 'BEGIN { for (i = 0; i < 1000000; i++) printf "\\u1"; print "\\u20ac" }' > large.properties
+code=0
+"$PROGRAM" missing large.sheet large.xml large.properties > listing || code=$?
+[ "$code" = 1 ]
+[ "$(grep -c 'U+20AC  €  1 use  *line 1' listing)" = 2 ]
+[ "$(grep -c '1,000,000 uses' listing)" = 6 ]
 
 "$PROGRAM" preview large.sheet --width 30 "$(head -n 2000 large.txt | tr '\n' ' ')" > picture
 [ "$(grep -c '<$' picture)" = 8000 ]
