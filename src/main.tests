@@ -270,6 +270,79 @@ test "preview shows a tall letter whole, and a box for a missing one" with scena
   })
 }
 
+// An e, and the accents for ê and ệ. `flat` is a circumflex that takes less room.
+const vietnamese = """
+  ascent 6
+  descent 2
+  letters e
+  .t.
+  ###
+  ##.
+  .B# <
+  accents top circumflex flat
+  .#. ...
+  #.# ...
+  ... ###
+  .+. .+.
+  accents bottom dot_below
+  +
+  .
+  #
+
+  """
+
+const squat_e = "letters ê\n.#.\n#.#\n...\n###\n##.\n.B# <\n"
+
+test "ệ is the drawn ê with a dot below, though the font has ẹ too" with scenarios {
+  with_tool(() => {
+    write_file("f.sheet", vietnamese + squat_e + "compose ẹ ệ\n")
+    picture = """
+      êệ
+      .#...#.
+      #.#.#.#
+      .......
+      ###.###
+      ##..##.
+      .##..## <
+      .......
+      .....#.
+
+
+      """
+
+    expect run_command("preview f.sheet êệ") == CommandResult { stdout: picture }
+  })
+}
+
+test "ệ is made from an ê that has the sheet's own recipe" with scenarios {
+  with_tool(() => {
+    write_file("f.sheet", vietnamese + "compose ê = e + flat\ncompose ẹ ệ\n")
+    picture = """
+      êệ
+      .......
+      ###.###
+      .......
+      ###.###
+      ##..##.
+      .##..## <
+      .......
+      .....#.
+
+
+      """
+
+    expect run_command("preview f.sheet êệ") == CommandResult { stdout: picture }
+  })
+}
+
+test "a drawn ê that lacks the anchor is a mistake, and ẹ doesn't stand in for it" with scenarios {
+  with_tool(() => {
+    write_file("f.sheet", "compose ẹ ệ\n" + vietnamese + squat_e.replace("B", "#"))
+    expect run_command("build f.sheet")
+      == refused("f.sheet:1: can't compose ệ: it needs a free bottom anchor on ê")
+  })
+}
+
 test "missing lists what each translation lacks, and how to add it" with scenarios {
   with_tool(() => {
     write_file("font/b.sheet", "letters e\nt\n# <\n\naccents top acute\n#\n+")
