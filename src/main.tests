@@ -343,6 +343,45 @@ test "a drawn ê that lacks the anchor is a mistake, and ẹ doesn't stand in fo
   })
 }
 
+// From the best base to the worst.
+type Base = drawn | own_recipe | from_unicode | absent
+
+// Only a letter that's made by Unicode's recipe has an anchor left.
+fn Base.statement(self, letter: Char) -> Text {
+  match self {
+    :drawn => "letters {letter}\n# <\n"
+    :own_recipe => "compose {letter} = x\n"
+    :from_unicode => "compose {letter}\n"
+    :absent => ""
+  }
+}
+
+test "however ê and ẹ are given, missing and build choose the same base for ệ" with scenarios {
+  (with_circumflex, with_dot) = (each(Base.all), each(Base.all))
+  obstacle: Text? = if min(Int(with_circumflex), Int(with_dot)) >= Int(Base.from_unicode) {
+    none
+  } else if Int(with_circumflex) < Int(with_dot) {
+    "it needs a free bottom anchor on ê"
+  } else {
+    "it needs a free top anchor on ẹ"
+  }
+
+  with_tool(() => {
+    bases = with_circumflex.statement('ê') + with_dot.statement('ẹ')
+    write_file("f/a.sheet", vietnamese.replace("ascent 6", "ascent 7") + "letters x\n# <\n" + bases)
+    write_file("vi.txt", "ệ")
+    listing = run_command("missing f vi.txt").stdout
+    write_file("f/b.sheet", "compose ệ")
+    built = run_command("build f -o f.json")
+    if obstacle is some(reason) {
+      expect listing.ends_with("line 1  to compose it, {reason}\n")
+      expect built == refused("f/b.sheet:1: can't compose ệ: {reason}")
+    } else {
+      expect listing.ends_with("line 1  compose ệ\n") and built == CommandResult {}
+    }
+  })
+}
+
 test "missing lists what each translation lacks, and how to add it" with scenarios {
   with_tool(() => {
     write_file("font/b.sheet", "letters e\nt\n# <\n\naccents top acute\n#\n+")

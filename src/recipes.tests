@@ -1,3 +1,5 @@
+import ./sheets { Sheets }
+
 fn parts_of(character: Char, in_font: Str = "") -> Text {
   recipe = standard(character, letter => in_font.char_list().has(letter)) else return "none"
   "{recipe.base}" + recipe.accents.map(name => " + {name}").join("")
@@ -62,6 +64,49 @@ test "whichever accented letter the font has, a recipe spells its letter" {
         name => NamedMark.from_name(name)?.character else labels.parse(name)
       )
       expect unicode.nfd("{other}" + marks.map(mark => "{mark}").join("")) == parts
+    }
+  }
+}
+
+// The ways for a sheet to give a letter, from the best base to the worst.
+table Given  | statement: Str {
+  by_drawing | "letters ?\n# <\n"
+  by_recipe  | "compose ? = x\n"
+  by_unicode | "compose ?\n"
+}
+
+// A letter that more accents would complete. `positions` says which of the whole's parts it has.
+data Candidate { letter: Char, positions: List<Int> }
+
+fn candidates_for(whole: Char, letters: [(Char, List<Char>)]) -> List<Candidate> {
+  parts = unicode.nfd("{whole}").char_list()
+  letters.filter_map(((letter, own)) => {
+    if letter == whole or not own.all(part => parts.has(part)) { return none }
+    rest = parts.filter(part => not own.has(part)).map(part => "{part}").join("")
+    if unicode.nfc("{letter}{rest}") != "{whole}" { return none }
+    Candidate { letter, positions: own.filter_map(part => parts.find(part)) }
+  })
+}
+
+test "a base is chosen by its completeness, then by how it's given, then by Unicode's order" {
+  letters = accented_letters().map(letter => (letter, unicode.nfd("{letter}").char_list()))
+  for (whole, parts) in letters {
+    if parts.size < 3 { continue }
+    candidates = candidates_for(whole, letters)
+
+    // Each digit of `mix` says how one candidate is given, or that it's left out.
+    for mix in 1..4.pow(candidates.size) {
+      var text = "compose {whole}\n", present = List<(Candidate, Given)>()
+      for at, candidate in candidates {
+        given = Given.all.get(mix / 4.pow(at) % 4 - 1) else continue
+        text.add(given.statement.replace("?", "{candidate.letter}"))
+        present.push((candidate, given))
+      }
+
+      var source = Sheets()
+      source.read("s", text)
+      best = present.min_by(((each, given)) => (-each.positions.size, Int(given), each.positions))
+      expect source.recipe_for(whole)?.base == best?.0.letter
     }
   }
 }
