@@ -10,8 +10,6 @@ SPEC.md is a short brief, so these were decided here. The owner may want them ot
   letters on either side of it met. So a pair closes up by at most half of either letter's advance.
 - **Should an accent that can't be seen be reported?** One on the middle anchor isn't, even if its
   letter hides all of it, and nor is one with no ink. So ł can come out just like l, with no warning.
-- **Should a drawn base win over a composed one?** It doesn't. In a font that draws ê and composes ẹ,
-  ệ is made from ẹ, so it may not match ê. `compose ệ = ê + dot_below` makes it match.
 - **Does the game show the msgid where a msgstr is empty?** gettext does, but msgids aren't checked.
 - **Should all that gettext allows be read?** Octal and hex escapes, a comment after a string, two
   strings on a line and a keyword on a line by itself are refused.
@@ -43,7 +41,11 @@ SPEC.md is a short brief, so these were decided here. The owner may want them ot
   sheets are read by name, and its hidden files and subfolders are left out. A link to a sheet
   outside the folder is refused.
 - Unicode's recipe starts from the most complete letter in the font, so ớ is made from ơ if there is
-  one, and ệ from ẹ or else ê. That base needs the anchor, and an anchor takes one accent.
+  one. Among equally complete bases, a drawn one comes first, then one with the sheet's own recipe,
+  then any other. A tie after that goes by Unicode's order of accents, which puts ẹ before ê. The
+  advice from `missing` follows the same choice.
+- The chosen base needs the anchor, and an anchor takes one accent. No other base is tried, even if
+  the chosen one lacks the anchor or can't be composed.
 - A letter with no ink keeps the width that it was drawn with, and its advance includes the gap.
 - `--out` can't lead to one of the font's sheets, or to any .sheet or .SHEET file, even by a link.
 - Sheets and translations have to be UTF-8, with or without a byte-order mark.

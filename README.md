@@ -64,6 +64,10 @@ and call any other by its code, such as `U+3099`. An accent above an i or a j go
 ı or ȷ, so draw those. Your own recipes can use any name. Write one where a letter doesn't look like
 its parts, as with ď or ģ.
 
+**Letters with several accents** start from the most complete letter in the font. Among equally
+complete ones, a drawn one comes first, and then one with your own recipe. So if you draw ê and
+compose ẹ, ệ is your ê with a dot below, and that ê needs a bottom anchor.
+
 ## Spacing
 A letter's advance is its width plus the gap. Each pair is then closed up as far as it can be while
 the gap is kept in every row, and between rows that are next to each other. It's closed up by at most

@@ -69,7 +69,7 @@ pub spec fn is_tally(lack: Lack, passages: [Passage], character: Char) -> Bool {
 // The least work that would add the character.
 fn advice(source: Font, character: Char) -> Text {
   if character is '\u{300}'..='\u{36f}' { return "a separate accent: save the text as NFC" }
-  recipe = recipes.standard(character, base => source.glyphs.has(base)) else return "draw it"
+  recipe = recipes.standard(character, base => source.origins.get(base)) else return "draw it"
   _ = source.parts.assemble(recipe) catch obstacle { return "to compose it, {obstacle.text()}" }
   "compose {labels.show(character)}"
 }

@@ -3,17 +3,19 @@ import ./assembly { Parts }
 import ./glyph { Glyph, is_trimmed }
 import ./labels
 import ./problem { Problem, Rejected, rejected }
+import ./recipes { Origin }
 import ./sheets { Placed, Setting, Sheets }
 import ./spacing { Gap, Pixels, Spacing }
 
-// A line has `ascent` rows above the baseline, and `descent` rows below it. `parts` is kept to tell
-// which other letters could be composed.
+// A line has `ascent` rows above the baseline, and `descent` rows below it. `parts` and `origins`
+// are kept to tell which other letters could be composed, and from what.
 pub data Font {
   ascent: Pixels,
   descent: Pixels,
   spacing: Spacing,
   glyphs: Map<Char, Placed<Glyph>>,
   parts: Parts,
+  origins: Map<Char, Origin>,
   samples: List<Text>,
   overlaps: List<Problem>,
 }
@@ -71,6 +73,9 @@ pub fn compile(name: Str, source: Sheets) -> Font {
     spacing,
     glyphs,
     parts: composed.parts,
+    origins: Map.of(characters, character => {
+      (character, source.origin_of(character) else panic("every letter is from the sheets"))
+    }),
     samples: source.samples,
     overlaps: composed.warnings,
   }

@@ -5,6 +5,9 @@ import ./labels
 // The accents are named, and go on in order. With none, the letter is a copy of its base.
 pub data Recipe { base: Char, accents: List<Text> }
 
+// How a font gets a letter. The more say the artist had in its shape, the earlier it comes here.
+pub type Origin = drawn | own_recipe | unicode_recipe
+
 table NamedMark | character: Char {
   grave         | '\u{300}'
   acute         | '\u{301}'
@@ -47,8 +50,7 @@ table without_dot(letter: Char) -> Char {
 // A letter's marks, shared between its base and the accents that are put on that.
 data Split { in_base: List<Char>, added: List<Char> }
 
-// Every split that leaves the base a mark. The fullest bases come first, and among those, the ones
-// with the earliest marks.
+// Every split that leaves the base a mark. The bases with the earliest marks come first.
 fn splits(marks: [Char]) -> List<Split> {
   var found: List<Split> = [Split { in_base: [], added: [] }]
   for mark in marks {
@@ -58,16 +60,21 @@ fn splits(marks: [Char]) -> List<Split> {
     ])
   }
 
-  found.filter(split => not split.in_base.is_empty()).sorted_by(split => split.added.size)
+  found.filter(split => not split.in_base.is_empty())
 }
 
 fn with_marks(letter: Char, marks: [Char]) -> Text {
   "{letter}" + marks.map(mark => "{mark}").join("")
 }
 
+// A recipe whose base is in the font, and how that base got there.
+data Choice { recipe: Recipe, origin: Origin }
+
 // The recipe that Unicode gives, or none if the character has no parts. It starts from the most
 // complete letter that the font has, so ớ is made from ơ if there is one, and otherwise from o.
-pub fn standard(character: Char, font_has: fn(Char) -> Bool) -> Recipe? {
+// Among equally complete ones, it takes the one with the earliest Origin. `origin_of` returns none
+// for a letter that the font lacks.
+pub fn standard(character: Char, origin_of: fn(Char) -> Origin?) -> Recipe? {
   parts = unicode.nfd("{character}").char_list()
   marks = parts[1..]
   if parts == [character] { return none }
@@ -75,14 +82,20 @@ pub fn standard(character: Char, font_has: fn(Char) -> Bool) -> Recipe? {
   // A Korean syllable has parts too, but they aren't accents.
   if marks.any(mark => unicode.category(mark) is :other_letter) { return none }
 
+  var choices = List<Choice>()
   for split in splits(marks) {
     [base] = unicode.nfc(with_marks(parts[0], split.in_base)).char_list() else continue
 
     // Accents on the same side can't change places: ū with a diaeresis is ṻ, and not ǖ.
     is_same_letter = unicode.nfd(with_marks(base, split.added)).char_list() == parts
-    if is_same_letter and base != character and font_has(base) {
-      return Recipe { base, accents: split.added.map(mark => mark_name(mark)) }
+    if is_same_letter and base != character and origin_of(base) is some(origin) {
+      recipe = Recipe { base, accents: split.added.map(mark => mark_name(mark)) }
+      choices.push(Choice { recipe, origin })
     }
+  }
+
+  if choices.min_by(choice => (choice.recipe.accents.size, Int(choice.origin))) is some(best) {
+    return best.recipe
   }
 
   Recipe {

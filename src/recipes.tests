@@ -1,7 +1,12 @@
 import ./sheets { Sheets }
 
+fn drawn_if(is_in_font: Bool) -> Origin? {
+  if is_in_font { :drawn } else { none }
+}
+
 fn parts_of(character: Char, in_font: Str = "") -> Text {
-  recipe = standard(character, letter => in_font.char_list().has(letter)) else return "none"
+  recipe =
+    standard(character, letter => drawn_if(in_font.char_list().has(letter))) else return "none"
   "{recipe.base}" + recipe.accents.map(name => " + {name}").join("")
 }
 
@@ -58,7 +63,7 @@ test "whichever accented letter the font has, a recipe spells its letter" {
   for whole in letters {
     parts = unicode.nfd("{whole}")
     for other in letters {
-      recipe = standard(whole, letter => letter == other) else panic("no recipe")
+      recipe = standard(whole, letter => drawn_if(letter == other)) else panic("no recipe")
       if recipe.base != other { continue }
       marks = recipe.accents.filter_map(
         name => NamedMark.from_name(name)?.character else labels.parse(name)

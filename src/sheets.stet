@@ -2,7 +2,7 @@
 import ./drawing { Accent, Anchor, Drawing }
 import ./labels
 import ./problem { Problem }
-import ./recipes { Recipe }
+import ./recipes { Origin, Recipe }
 import ./spacing { Pixels, max_pixels }
 import ./strip { Line }
 
@@ -70,7 +70,14 @@ pub fn Sheets.recipe_for(self, character: Char) -> Recipe? {
   claim if @requests.get(character)?.value is some(own) { result == own }
 
   request = try @requests.get(character)
-  request.value else recipes.standard(character, base => @has(base))
+  request.value else recipes.standard(character, base => @origin_of(base))
+}
+
+// Returns none if the character is neither drawn nor to be composed.
+pub fn Sheets.origin_of(self, character: Char) -> Origin? {
+  if @letters.has(character) { return :drawn }
+  request = try @requests.get(character)
+  if request.value is none { :unicode_recipe } else { :own_recipe }
 }
 
 fn Sheets.place_of(self, character: Char) -> Text? {
