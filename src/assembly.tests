@@ -74,6 +74,11 @@ test "an accent that lands on ink is reported, unless it's a stroke" {
     == ["warning: s:1: in ẹ, the accent blot overlaps other ink"]
 }
 
+test "an accent that has no ink is reported" {
+  expect problems_in("compose è\naccents top grave\n..\n+.")
+    == ["warning: s:1: in è, the accent grave adds no ink"]
+}
+
 test "each letter that can't be composed is reported" {
   expect problems_in("compose ß ě ẍ á") == [
     "s:1: can't compose ß: Unicode gives it no parts, so draw it or give a recipe",

@@ -270,6 +270,24 @@ test "preview shows a tall letter whole, and a box for a missing one" with scena
   })
 }
 
+test "a stroke that's hidden by its letter is reported, and the letter is still written"
+    with scenarios {
+  with_tool(() => {
+    letters = "ascent 3\ndescent 0\nletters l\n##\nM#\n## <\n"
+    write_file("f.sheet", letters + "accents middle stroke\n*#\ncompose ł = l + stroke\n")
+    warning = "f.sheet:9: in ł, the accent stroke adds no ink\n"
+    picture = "lł\n##.##\n##.##\n##.## <\n\n"
+    expect run_command("preview f.sheet lł")
+      == CommandResult { exit_code: 1, stdout: picture, stderr: warning }
+
+    built = run_command("build f.sheet")
+    expect built.exit_code == 1 and built.stderr == warning
+    expect built.stdout.contains(
+      `"char":"ł","code":322,"advance":3,"top":3,"rows":["##","##","##"]`
+    )
+  })
+}
+
 // An e, and the accents for ê and ệ. `flat` is a circumflex that takes less room.
 const vietnamese = """
   ascent 6
