@@ -1,3 +1,4 @@
+import ./drawing { Anchor }
 import ./font { Font }
 
 const sheet = """
@@ -77,6 +78,41 @@ test "an accent that lands on ink is reported, unless it's a stroke" {
 test "an accent that has no ink is reported" {
   expect problems_in("compose è\naccents top grave\n..\n+.")
     == ["warning: s:1: in è, the accent grave adds no ink"]
+}
+
+// A row of three cells. Bit 0 of `ink` is the first, and `mark` has the middle one's two symbols.
+fn row_of(ink: Int, mark: Str) -> Text {
+  "{Char(".#"[ink % 2])}{Char(mark[ink / 2 % 2])}{Char(".#"[ink / 4])}"
+}
+
+// Every letter of three cells is tried with every two such accents, which all lie on those cells.
+test "an accent is reported if it adds nothing to the letter so far, and never twice" {
+  anchor = each(Anchor.all)
+  marks = "{anchor.mark}{anchor.mark.upper_ascii()}"
+  for mix in 0..512 {
+    (base, first, second) = (mix % 8, mix / 8 % 8, mix / 64)
+    var expected = List<Text>()
+    for (name, ink, below) in [("one", first, base), ("two", second, base | first)] {
+      subject = "warning: s:1: in a, the accent {name}"
+      if (ink & below) != 0 and anchor != :middle {
+        expected.push("{subject} overlaps other ink")
+      } else if (ink | below) == below {
+        expected.push("{subject} adds no ink")
+      }
+    }
+
+    // The first accent's anchor is above its pin, so the second's pin is above its ink.
+    text = """
+      compose a = b + one + two
+      letters b
+      {row_of(base, marks)} <
+      accents {anchor.name} one two
+      .{anchor.mark}. .+.
+      {row_of(first, "+*")} {row_of(second, ".#")}
+      """
+
+    expect problems_in(text) == expected
+  }
 }
 
 test "each letter that can't be composed is reported" {

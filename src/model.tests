@@ -103,7 +103,7 @@ pub const names: List<Text> = ["a", "b", "c", "d", "e"]
 
 pub fn Model.new(design: Design) -> Model {
   var letters = design.letters.map(sketch => sketch.shape(none))
-  var requests = List<Text>(), overlaps = List<Text>()
+  var requests = List<Text>(), flaws = List<Text>()
   for at, (choice, wanted) in design.recipes {
     base = choice % letters.size
     var letter = copy letters[base], request = "compose {names[3 + at]} = {names[base]}"
@@ -112,11 +112,14 @@ pub fn Model.new(design: Design) -> Model {
       if not letter.anchors.has(accent.side) { continue }
       pin = accent.sketch.at(accent.pin)
       shape = accent.sketch.shape(pin)
-      if_apart = letter.ink.size + shape.ink.size
+      earlier = letter.ink
       letter.add(shape, pin, accent.side)
       request.add(" + {name.name}")
-      if letter.ink.size < if_apart and accent.side != :middle {
-        overlaps.push("s:{2 - at}: in {names[3 + at]}, the accent {name.name} overlaps other ink")
+      subject = "s:{2 - at}: in {names[3 + at]}, the accent {name.name}"
+      if letter.ink.size < earlier.size + shape.ink.size and accent.side != :middle {
+        flaws.push("{subject} overlaps other ink")
+      } else if letter.ink.all(cell => earlier.has(cell)) {
+        flaws.push("{subject} adds no ink")
       }
     }
 
@@ -133,7 +136,7 @@ pub fn Model.new(design: Design) -> Model {
     letters: letters.map(letter => letter.trimmed()),
   }
 
-  model.warnings = model.tall_letters() + overlaps
+  model.warnings = model.tall_letters() + flaws
   model
 }
 
