@@ -8,8 +8,6 @@ SPEC.md is a short brief, so these were decided here. The owner may want them ot
   reported, and the command exits with 1.
 - **How close is too close?** Shapes alone would let a full stop slide so far under a T that the
   letters on either side of it met. So a pair closes up by at most half of either letter's advance.
-- **Should an accent that can't be seen be reported?** One on the middle anchor isn't, even if its
-  letter hides all of it, and nor is one with no ink. So ł can come out just like l, with no warning.
 - **Does the game show the msgid where a msgstr is empty?** gettext does, but msgids aren't checked.
 - **Should all that gettext allows be read?** Octal and hex escapes, a comment after a string, two
   strings on a line and a keyword on a line by itself are refused.
@@ -23,7 +21,8 @@ SPEC.md is a short brief, so these were decided here. The owner may want them ot
 ## Rules that must always hold
 1. The ink of two letters on a line never touches, even diagonally.
 2. Each pair sits as close as its shapes and the font's settings allow.
-3. An assembled letter has every pixel of its base and of its accents, and no others.
+3. An assembled letter has every pixel of its base and of its accents, and no others. An accent that
+   can't be seen is always reported.
 4. A letter that goes above or below the line is reported, and is never clipped.
 5. Every character that a translation uses and the font lacks is listed, and no other, whether it's
    written plainly or by one of the escapes in README.md.
@@ -33,7 +32,9 @@ SPEC.md is a short brief, so these were decided here. The owner may want them ot
 ## Other rules
 - A letter is too tall if it has ink above the ascent or below the descent, even if it would fit
   when moved. `build` and `preview` report that, and `missing` doesn't.
-- An accent that overlaps other ink is reported, unless it goes on the middle anchor.
+- An accent that overlaps other ink is reported, unless it goes on the middle anchor. One that
+  doesn't get that warning, and adds no pixel to the letter as assembled so far, is reported as
+  adding no ink. Either way the letter is still written, and the warning is at its `compose`.
 - A letter that can't be composed is a mistake in the sheet, so nothing is written.
 - A character or an accent can be defined only once. A setting may be repeated with the same value,
   and is at most 1000.

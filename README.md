@@ -11,8 +11,8 @@ Build it with `stet build`, which writes tmp/main. A font is one sheet, or a fol
     tmp/main missing example/font example/translations/*
 
 It exits with 0 if all is well, and with 2 if it couldn't do the job. It exits with 1 if it did the
-job but has something to report: a letter that's too tall, an accent that overlaps other ink, or a
-missing character.
+job but has something to report: a letter that's too tall, an accent that overlaps other ink or
+adds none, or a missing character.
 
 ## Sheets
 
@@ -118,8 +118,8 @@ tested.
 - A sheet's own recipe is the one that's followed, and a drawn letter is never replaced.
 - A recipe is refused only if its base, an accent or an anchor isn't there.
 
-Choosing Unicode's recipe, finding overlaps, and that a sound font is accepted as a whole are only
-tested.
+Choosing Unicode's recipe, finding accents that overlap or add no ink, and that a sound font is
+accepted as a whole are only tested.
 
 **Tall letters.** It's proved that the letters found to be too tall are just those with ink above or
 below the line. When `build` or `preview` does its job, it's proved to print a warning with the name

@@ -23,8 +23,19 @@ pub fn Obstacle.text(self) -> Text {
   }
 }
 
-// `hidden` names the accents that have landed on ink, where they can't be seen in full.
-pub data Assembled { drawing: Drawing, hidden: List<Text> = [] }
+// Why the accent with this name can't be seen, or can't be seen in full.
+pub type Flaw = overlaps(Text) | adds_no_ink(Text)
+
+fn Flaw.warning(self, character: Char, place: Str) -> Problem {
+  reason = match self {
+    :overlaps(name) => "the accent {name} overlaps other ink"
+    :adds_no_ink(name) => "the accent {name} adds no ink"
+  }
+
+  Problem { place, message: "in {labels.show(character)}, {reason}" }
+}
+
+pub data Assembled { drawing: Drawing, flaws: List<Flaw> = [] }
 
 // The recipe's accents, in order. A blank one stands for any that isn't drawn.
 spec fn Parts.accents_for(self, recipe: Recipe) -> [Accent] {
@@ -62,7 +73,7 @@ pub fn Parts.assemble(self, recipe: Recipe) -> Assembled {
   }
 
   base = @letters.get(recipe.base) else fail Obstacle.no_base(recipe.base)
-  var letter = base.value, hidden = List<Text>()
+  var letter = base.value, flaws = List<Flaw>()
   spec var targets = List<Point>()
   spec stack = @accents_for(recipe)
   for at, name in recipe.accents {
@@ -83,12 +94,17 @@ pub fn Parts.assemble(self, recipe: Recipe) -> Assembled {
 
     // A stroke through the middle is meant to cross its letter.
     overlaps = built.ink.size < letter.ink.size + accent.drawing.ink.size
-    if overlaps and accent.anchor != :middle { hidden.push(name) }
+    if overlaps and accent.anchor != :middle {
+      flaws.push(:overlaps(name))
+    } else if letter.ink.has_all(built.ink) {
+      flaws.push(:adds_no_ink(name))
+    }
+
     spec targets += [letter.anchors[accent.anchor]]
     letter = built
   }
 
-  Assembled { drawing: letter, hidden }
+  Assembled { drawing: letter, flaws }
 }
 
 pub data Composed { parts: Parts, warnings: List<Problem> }
@@ -175,11 +191,7 @@ pub fn compose_all(source: Sheets) -> Composed {
         continue
       }
 
-      for name in built.hidden {
-        message = "in {labels.show(job.character)}, the accent {name} overlaps other ink"
-        warnings.push(Problem { place: job.place, message })
-      }
-
+      warnings += built.flaws.map(flaw => flaw.warning(job.character, job.place))
       parts.letters[job.character] = Placed { value: built.drawing, place: job.place }
     }
   }

@@ -17,7 +17,7 @@ pub data Font {
   parts: Parts,
   origins: Map<Char, Origin>,
   samples: List<Text>,
-  overlaps: List<Problem>,
+  accent_warnings: List<Problem>,
 }
 
 // `name` stands for all the sheets, in a problem that has no line of its own.
@@ -77,7 +77,7 @@ pub fn compile(name: Str, source: Sheets) -> Font {
       (character, source.origin_of(character) else panic("every letter is from the sheets"))
     }),
     samples: source.samples,
-    overlaps: composed.warnings,
+    accent_warnings: composed.warnings,
   }
 }
 
@@ -122,12 +122,12 @@ pub fn Font.warnings(self) -> List<Problem> {
 
   // A letter that fits isn't called too tall.
   claim every warning in result {
-    @overlaps.has(warning) or any character, letter in @glyphs {
+    @accent_warnings.has(warning) or any character, letter in @glyphs {
       @is_too_tall(letter.value) and says_too_tall(warning, character, letter.place)
     }
   }
 
-  @too_tall().map(character => @overshoot(character)) + @overlaps
+  @too_tall().map(character => @overshoot(character)) + @accent_warnings
 }
 
 fn Font.overshoot(self, character: Char) -> Problem {
