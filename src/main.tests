@@ -56,6 +56,14 @@ test "a subfolder is left out, even if it's named like a sheet" with scenarios {
   })
 }
 
+test "a folder's B.SHEET is read too" with scenarios {
+  with_tool(() => {
+    write_file("f/a.sheet", sheet_of("a"))
+    write_file("f/B.SHEET", "letters x\n# <\n")
+    expect run_command("preview f ax") == CommandResult { stdout: "ax\n#.# <\n\n" }
+  })
+}
+
 type EntryKind = file | folder | link_to_file | link_to_folder | broken_link
 
 test "just a folder's visible .sheet files are read, and none is passed over" with scenarios {
