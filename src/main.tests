@@ -67,7 +67,8 @@ test "a folder's B.SHEET is read too" with scenarios {
 type EntryKind = file | folder | link_to_file | link_to_folder | broken_link
 
 test "just a folder's visible .sheet files are read, and none is passed over" with scenarios {
-  name = each("b.sheet", ".b.sheet", "b.sheet~", "b")
+  ending = each(".sheet", ".SHEET", ".Sheet", ".sHeeT")
+  name: Text = each("b{ending}", ".b{ending}", "b{ending}~", "b")
   kind = each(EntryKind.all)
   with_tool(() => {
     extra = "letters x\n# <"
@@ -82,10 +83,10 @@ test "just a folder's visible .sheet files are read, and none is passed over" wi
     }
 
     result = run_command("build font")
-    if name != "b.sheet" or kind is :folder | :link_to_folder {
+    if name != "b{ending}" or kind is :folder | :link_to_folder {
       expect result == CommandResult { stdout: described }
     } else if kind == :broken_link {
-      expect result == refused("font/b.sheet: no such file or folder")
+      expect result == refused("font/{name}: no such file or folder")
     } else {
       expect result.exit_code == 0 and result.stdout.contains(`"char":"x"`)
     }
