@@ -13,8 +13,6 @@ SPEC.md is a short brief, so these were decided here. The owner may want them ot
   strings on a line and a keyword on a line by itself are refused.
 - **Does any text need a separate accent, as Russian stress marks do?** Every glyph moves the pen, so
   one can't sit on the letter before it. `missing` advises NFC, even where that has no such letter.
-- **Should a folder's .SHEET files be read?** Only .sheet ones are, and nothing says that others were
-  left out.
 - **Should lines be kept apart too?** They aren't. Ink in one line's lowest row can touch ink in the
   next one's highest, unless the ascent has a row to spare.
 
@@ -39,8 +37,8 @@ SPEC.md is a short brief, so these were decided here. The owner may want them ot
 - A character or an accent can be defined only once. A setting may be repeated with the same value,
   and is at most 1000.
 - The order of sheets and statements matters only to the order of samples and messages. A folder's
-  sheets are read by name, and its hidden files and subfolders are left out. A link to a sheet
-  outside the folder is refused.
+  sheets are read by name, whatever the case of their ending, and its hidden files and subfolders
+  are left out. A link to a sheet outside the folder is refused.
 - Unicode's recipe starts from the most complete letter in the font, so ớ is made from ơ if there is
   one. Among equally complete bases, a drawn one comes first, then one with the sheet's own recipe,
   then any other. A tie after that goes by Unicode's order of accents, which puts ẹ before ê. The

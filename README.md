@@ -3,7 +3,8 @@
 Compiles text sheets of letters, drawn in dots and hashes, into a pixel font. It assembles accented
 letters, spaces each pair by its shapes, previews sentences, and lists what translations still lack.
 
-Build it with `stet build`, which writes tmp/main. A font is one sheet, or a folder of .sheet files.
+Build it with `stet build`, which writes tmp/main. A font is one sheet, or a folder of .sheet files,
+whose endings may be in any case.
 
     tmp/main build example/font -o tmp/font.json
     tmp/main preview example/font --blocks

@@ -4,7 +4,9 @@ import ./font { Font }
 import ./problem { rejected }
 import ./sheets { Sheets }
 
-pub const sheet_extension = ".sheet"
+const sheet_extension = ".sheet"
+
+pub fn is_sheet_name(name: Str) -> Bool { name.lower_ascii().ends_with(sheet_extension) }
 
 // Reads UTF-8. UTF-16 can pass for UTF-8 that's full of zero bytes. A byte-order mark is left in,
 // since splitting the text into lines or parsing it as JSON drops one.
@@ -21,7 +23,7 @@ pub fn sheet_paths(path: Path) -> List<Path> {
   if not is_folder(path) { return [path] }
   var paths = List<Path>()
   for name in io.list_names(path) {
-    if not name.ends_with(sheet_extension) or name.starts_with(".") { continue }
+    if not is_sheet_name(name) or name.starts_with(".") { continue }
     entry: Path = "{path}/{name}"
     if not is_folder(entry) { paths.push(entry) }
   }

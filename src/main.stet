@@ -85,10 +85,9 @@ fn destination(out: Path) -> Path {
   file_details.resolve_link(out) catch io.Error { reason: :denied, .. } { out }
 }
 
-// On some disks, a.SHEET is another name for a.sheet.
 fn has_sheet_name(path: Path) -> Bool {
   name: Text = "{path}"
-  name.lower_ascii().ends_with(inputs.sheet_extension)
+  inputs.is_sheet_name(name)
 }
 
 fn refuse_to_overwrite_sheets(font_path: Path, out: Path) {
