@@ -1,20 +1,7 @@
 # Notes
 
 ## Open questions
-SPEC.md is a short brief, so these were decided here. The owner may want them otherwise.
-
-- **Which format does the game read?** The brief names none. The font description is one JSON file.
-- **Should a letter that's too tall stop the build?** It doesn't. The letter is written whole, it's
-  reported, and the command exits with 1.
-- **How close is too close?** Shapes alone would let a full stop slide so far under a T that the
-  letters on either side of it met. So a pair closes up by at most half of either letter's advance.
-- **Does the game show the msgid where a msgstr is empty?** gettext does, but msgids aren't checked.
-- **Should all that gettext allows be read?** Octal and hex escapes, a comment after a string, two
-  strings on a line and a keyword on a line by itself are refused.
-- **Does any text need a separate accent, as Russian stress marks do?** Every glyph moves the pen, so
-  one can't sit on the letter before it. `missing` advises NFC, even where that has no such letter.
-- **Should lines be kept apart too?** They aren't. Ink in one line's lowest row can touch ink in the
-  next one's highest, unless the ascent has a row to spare.
+None.
 
 ## Rules that must always hold
 1. The ink of two letters on a line never touches, even diagonally.
@@ -28,8 +15,14 @@ SPEC.md is a short brief, so these were decided here. The owner may want them ot
    the last good font description.
 
 ## Other rules
+- The font description is one JSON file, and there's no other format.
+- A pair closes up by at most half of either letter's advance. Otherwise a full stop could slide so
+  far under a T that the letters on either side of it met.
+- Lines aren't kept apart from each other. Ink in one line's lowest row can touch ink in the next
+  one's highest, unless the ascent has a row to spare.
 - A letter is too tall if it has ink above the ascent or below the descent, even if it would fit
-  when moved. `build` and `preview` report that, and `missing` doesn't.
+  when moved. `build` and `preview` write it whole, report it and exit with 1. `missing` doesn't
+  report it.
 - An accent that overlaps other ink is reported, unless it goes on the middle anchor. One that
   doesn't get that warning, and adds no pixel to the letter as assembled so far, is reported as
   adding no ink. Either way the letter is still written, and the warning is at its `compose`.
@@ -52,12 +45,16 @@ SPEC.md is a short brief, so these were decided here. The owner may want them ot
   file, a CR alone needs no glyph, and doesn't count in line numbers.
 - Translations and sentences aren't normalized, since a game may not do that. So an e that's followed
   by a combining accent needs a glyph for that accent. Invisible characters are listed too.
-- A PO file's header is left out, and its octal and hex escapes are refused. JSON may have comments
-  and repeated keys, and may nest 100 deep.
+- Every glyph moves the pen, so a separate accent doesn't sit on the letter before it. `missing`
+  advises NFC for one, even where that has no such letter.
+- JSON may have comments and repeated keys, and may nest 100 deep.
 - In a .properties or .xml file, an escape names no character if it's half of a surrogate pair or is
   above U+10FFFF. Only .properties files have pairs. The u of `\u` and the x of `&#x` are lowercase.
-- A line of a PO file holds one string, with nothing after it. Any other is refused. Only the first
-  entry can be the header.
+- A PO file's header is left out, and only the first entry can be the header. No msgid is checked,
+  even where its msgstr is empty and gettext would show it.
+- A line of a PO file holds one string, with nothing after it. Any other is refused, even if gettext
+  allows it: a comment after a string, two strings on a line, or a keyword on a line by itself. So
+  are octal and hex escapes.
 - `missing` prints no list if any of its files can't be read.
 - A preview draws a box for a missing character and a space for a tab. It grows to show a tall letter
   whole, and never breaks a word. A break drops one space, and any others may run past the width.

@@ -90,7 +90,7 @@ composed from what's already drawn. A file's ending, in any case, says how it's 
 | Ending | What counts | Escapes that are read |
 |-|-|-|
 | .json, .jsonc, .arb | The strings, but not the keys | JSON's |
-| .po | The `msgstr`s | `\n`, `\t`, `\r`, `\a`, `\b`, `\v`, `\f`, `\"` and `\\` |
+| .po | The `msgstr`s, and no `msgid`, even if its `msgstr` is empty | `\n`, `\t`, `\r`, `\a`, `\b`, `\v`, `\f`, `\"` and `\\` |
 | .properties | All of it, even keys and comments | `\u20ac`, a surrogate pair of those, and `\\` |
 | .xml | All of it, even tags and comments | `&#8364;`, `&#x20AC;`, `&amp;`, `&lt;`, `&gt;`, `&quot;` and `&apos;` |
 | Any other | All of it, as plain text | None |
