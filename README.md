@@ -118,9 +118,11 @@ tested.
   accent's pin is on its anchor, and its own anchors move with it.
 - A sheet's own recipe is the one that's followed, and a drawn letter is never replaced.
 - A recipe is refused only if its base, an accent or an anchor isn't there.
+- An accent that adds no pixel to the letter so far gets a warning, with its name, its letter and the
+  place of the `compose`. When `build` or `preview` does its job, it prints that and exits with 1.
 
-Choosing Unicode's recipe, finding accents that overlap or add no ink, and that a sound font is
-accepted as a whole are only tested.
+Choosing Unicode's recipe and its base, finding overlaps, which of the two warnings an accent gets,
+that a sound accent gets none, and that a sound font is accepted as a whole are only tested.
 
 **Tall letters.** It's proved that the letters found to be too tall are just those with ink above or
 below the line. When `build` or `preview` does its job, it's proved to print a warning with the name

@@ -1,5 +1,5 @@
 // Assembles the letters that the sheets ask for from the parts that they draw.
-import ./drawing { Accent, Drawing, Point, can_stack, is_stack, shows }
+import ./drawing { Accent, Drawing, Point, can_stack, is_stack, is_unseen, shows }
 import ./labels
 import ./problem { Problem, Rejected }
 import ./recipes { Recipe }
@@ -27,6 +27,10 @@ pub fn Obstacle.text(self) -> Text {
 pub type Flaw = overlaps(Text) | adds_no_ink(Text)
 
 fn Flaw.warning(self, character: Char, place: Str) -> Problem {
+  claim if self is :overlaps(name) | :adds_no_ink(name) {
+    says_unseen(result, character, name, place)
+  }
+
   reason = match self {
     :overlaps(name) => "the accent {name} overlaps other ink"
     :adds_no_ink(name) => "the accent {name} adds no ink"
@@ -57,6 +61,29 @@ pub spec fn Parts.makes(self, recipe: Recipe, letter: Drawing) -> Bool {
     and is_stack(letter, @letters[recipe.base].value, @accents_for(recipe), recipe.accents.size)
 }
 
+// Whether the flaws name each of the first `count` accents that can't be seen, and say of no other
+// that it adds no ink.
+spec fn names_unseen(
+  flaws: [Flaw],
+  recipe: Recipe,
+  base: Drawing,
+  stack: [Accent],
+  count: Int,
+) -> Bool {
+  require 0 <= count <= stack.size and stack.size == recipe.accents.size
+
+  (every i in 0..count {
+    if is_unseen(base, stack, i) {
+      flaws.has(:adds_no_ink(recipe.accents[i])) or flaws.has(:overlaps(recipe.accents[i]))
+    }
+  })
+    and every flaw in flaws {
+      if flaw is :adds_no_ink(name) {
+        any i in 0..count { recipe.accents[i] == name and is_unseen(base, stack, i) }
+      }
+    }
+}
+
 pub fn Parts.assemble(self, recipe: Recipe) -> Assembled {
   claim succeeds == @can_make(recipe)
   claim if succeeds { @makes(recipe, result.drawing) }
@@ -70,6 +97,17 @@ pub fn Parts.assemble(self, recipe: Recipe) -> Assembled {
     every name in recipe.accents {
       any target: Point { shows(result.drawing, @accents[name].value, target) }
     }
+  }
+
+  // An accent that can't be seen has a flaw, and no other is said to add no ink.
+  claim if succeeds {
+    names_unseen(
+      result.flaws,
+      recipe,
+      @letters[recipe.base].value,
+      @accents_for(recipe),
+      recipe.accents.size,
+    )
   }
 
   base = @letters.get(recipe.base) else fail Obstacle.no_base(recipe.base)
@@ -87,6 +125,8 @@ pub fn Parts.assemble(self, recipe: Recipe) -> Assembled {
       @accents.has(recipe.accents[i])
         and shows(letter, @accents[recipe.accents[i]].value, targets[i])
     }
+
+    invariant names_unseen(flaws, recipe, base.value, stack, at)
 
     placed = @accents.get(name) else fail Obstacle.no_accent(name)
     accent = placed.value
@@ -115,11 +155,12 @@ spec fn is_in(jobs: [Job], character: Char) -> Bool {
   any job in jobs { job.character == character }
 }
 
-// Whether each job has its character's recipe, hasn't been done, and is there only once.
+// Whether each job has its character's recipe and place, hasn't been done, and is there only once.
 spec fn are_pending(jobs: [Job], source: Sheets, parts: Parts) -> Bool {
   every j, job in jobs {
     source.requests.has(job.character)
       and source.recipe_for(job.character) == job.recipe
+      and source.requests[job.character].place == job.place
       and not parts.letters.has(job.character)
       and every i in 0..j { jobs[i].character != job.character }
   }
@@ -144,9 +185,32 @@ pub spec fn Parts.is_from(self, source: Sheets) -> Bool {
     }
 }
 
+// Whether the problem names the letter, its accent and its place, and says that the accent is
+// hidden.
+spec fn says_unseen(warning: Problem, character: Char, name: Str, place: Str) -> Bool {
+  opaque
+  warning.place == place
+    and (warning.message == "in {labels.show(character)}, the accent {name} adds no ink"
+      or warning.message == "in {labels.show(character)}, the accent {name} overlaps other ink")
+}
+
+// Whether each accent that can't be seen in a composed letter is among the problems.
+pub spec fn Parts.has_unseen_accents_in(self, problems: [Problem], source: Sheets) -> Bool {
+  every character, request in source.requests {
+    if @letters.has(character) and source.recipe_for(character) is some(recipe) {
+      @letters.get(recipe.base) is some(base) and every i, name in recipe.accents {
+        if is_unseen(base.value, @accents_for(recipe), i) {
+          any warning in problems { says_unseen(warning, character, name, request.place) }
+        }
+      }
+    }
+  }
+}
+
 // A base may be a composed letter too, wherever in the sheets that's asked for.
 pub fn compose_all(source: Sheets) -> Composed {
   claim if succeeds { result.parts.is_from(source) }
+  claim if succeeds { result.parts.has_unseen_accents_in(result.warnings, source) }
   claim if succeeds {
     every character, _ in source.requests { result.parts.letters.has(character) }
   }
@@ -169,6 +233,7 @@ pub fn compose_all(source: Sheets) -> Composed {
 
   loop {
     invariant parts.is_from(source) and are_pending(waiting, source, parts)
+    invariant parts.has_unseen_accents_in(warnings, source)
     invariant if problems.is_empty() {
       every other, _ in source.requests { parts.letters.has(other) or is_in(waiting, other) }
     }
@@ -177,7 +242,7 @@ pub fn compose_all(source: Sheets) -> Composed {
     if ready.is_empty() { break }
     waiting.retain(job => not parts.letters.has(job.recipe.base))
     for at, job in ready {
-      invariant parts.is_from(source)
+      invariant parts.is_from(source) and parts.has_unseen_accents_in(warnings, source)
       invariant are_pending(waiting, source, parts) and are_pending(ready[at..], source, parts)
       invariant every other in ready { not is_in(waiting, other.character) }
       invariant if problems.is_empty() {
@@ -191,8 +256,29 @@ pub fn compose_all(source: Sheets) -> Composed {
         continue
       }
 
+      spec earlier = warnings
+      spec before = parts
       warnings += built.flaws.map(flaw => flaw.warning(job.character, job.place))
+      prove every warning in earlier { warnings.has(warning) }
+      prove every flaw in built.flaws {
+        if flaw is :overlaps(name) | :adds_no_ink(name) {
+          any warning in warnings { says_unseen(warning, job.character, name, job.place) }
+        }
+      }
+
+      prove every i, name in job.recipe.accents {
+        if is_unseen(parts.letters[job.recipe.base].value, parts.accents_for(job.recipe), i) {
+          any warning in warnings { says_unseen(warning, job.character, name, job.place) }
+        }
+      }
+
+      prove parts.has_unseen_accents_in(warnings, source)
       parts.letters[job.character] = Placed { value: built.drawing, place: job.place }
+      prove every recipe: Recipe {
+        identical(parts.accents_for(recipe), before.accents_for(recipe))
+      }
+
+      prove every other, letter in before.letters { identical(parts.letters[other], letter) }
     }
   }
 

@@ -129,3 +129,18 @@ pub spec fn is_stack(letter: Drawing, base: Drawing, accents: [Accent], count: I
         == letter.anchors.get(anchor).map(p => Spot { x: p.x, y: p.y })
     }
 }
+
+// Whether accent number `i` has no pixel but where the base or an earlier accent has one.
+pub spec fn is_unseen(base: Drawing, accents: [Accent], i: Int) -> Bool {
+  opaque
+
+  require 0 <= i < accents.size
+
+  every p: Point {
+    if any cell in accents[i].drawing.ink { ends_up(base, accents, i, cell, p) } {
+      base.ink.has(p) or any j in 0..i {
+        any cell in accents[j].drawing.ink { ends_up(base, accents, j, cell, p) }
+      }
+    }
+  }
+}

@@ -48,6 +48,11 @@ pub fn compile(name: Str, source: Sheets) -> Font {
     }
   }
 
+  // Each accent that can't be seen has a warning.
+  claim if succeeds {
+    result.parts.has_unseen_accents_in(result.accent_warnings, source)
+  }
+
   if not source.problems.is_empty() { fail Rejected { problems: source.problems } }
   ascent = required(name, source, :ascent)
   descent = required(name, source, :descent)
@@ -119,6 +124,7 @@ pub spec fn Font.has_tall_letters_in(self, problems: [Problem]) -> Bool {
 // What the artist should look at. The font can still be used.
 pub fn Font.warnings(self) -> List<Problem> {
   claim @has_tall_letters_in(result)
+  claim every warning in @accent_warnings { result.has(warning) }
 
   // A letter that fits isn't called too tall.
   claim every warning in result {

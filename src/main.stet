@@ -46,11 +46,14 @@ claim before io.save_or_print(out, _) {
   }
 }
 
-// Whether the font has been read, and its tall letters reported. All is well only if it has none.
+// Whether the font has been read, and its tall letters and flawed accents reported. All is well
+// only if it has none.
 spec fn has_warned(is_clean: Bool) -> Bool {
   any inputs.read_font(_) returned font {
     any report(problems) returned _ {
-      font.has_tall_letters_in(problems) and is_clean == problems.is_empty()
+      font.has_tall_letters_in(problems)
+        and (every warning in font.accent_warnings { problems.has(warning) })
+        and is_clean == problems.is_empty()
     }
   }
 }
