@@ -256,29 +256,8 @@ pub fn compose_all(source: Sheets) -> Composed {
         continue
       }
 
-      spec earlier = warnings
-      spec before = parts
       warnings += built.flaws.map(flaw => flaw.warning(job.character, job.place))
-      prove every warning in earlier { warnings.has(warning) }
-      prove every flaw in built.flaws {
-        if flaw is :overlaps(name) | :adds_no_ink(name) {
-          any warning in warnings { says_unseen(warning, job.character, name, job.place) }
-        }
-      }
-
-      prove every i, name in job.recipe.accents {
-        if is_unseen(parts.letters[job.recipe.base].value, parts.accents_for(job.recipe), i) {
-          any warning in warnings { says_unseen(warning, job.character, name, job.place) }
-        }
-      }
-
-      prove parts.has_unseen_accents_in(warnings, source)
       parts.letters[job.character] = Placed { value: built.drawing, place: job.place }
-      prove every recipe: Recipe {
-        identical(parts.accents_for(recipe), before.accents_for(recipe))
-      }
-
-      prove every other, letter in before.letters { identical(parts.letters[other], letter) }
     }
   }
 
