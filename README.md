@@ -118,8 +118,8 @@ tested.
   accent's pin is on its anchor, and its own anchors move with it.
 - A sheet's own recipe is the one that's followed, and a drawn letter is never replaced.
 - A recipe is refused only if its base, an accent or an anchor isn't there.
-- An accent that adds no pixel to the letter so far gets a warning, with its name, its letter and the
-  place of the `compose`. When `build` or `preview` does its job, it prints that and exits with 1.
+- An accent that adds no pixel to the letter so far gets a warning, with its name, its letter and
+  its place. When `build` or `preview` does its job, it prints that and exits with 1.
 
 Choosing Unicode's recipe and its base, finding overlaps, which of the two warnings an accent gets,
 that a sound accent gets none, and that a sound font is accepted as a whole are only tested.

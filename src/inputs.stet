@@ -50,6 +50,11 @@ pub fn read_font(path: Path) -> Font {
     }
   }
 
+  // The font is just as it was compiled, so none of its warnings is lost.
+  claim if succeeds {
+    any font.compile(_, _) returned compiled { identical(result, compiled) }
+  }
+
   var source = Sheets()
   paths = sheet_paths(path)
   for at, sheet in paths {
