@@ -1,7 +1,9 @@
 # Notes
 
 ## Open questions
-None.
+- What should a font's own glyph for a tab or a line break do? `export` writes every glyph, so an
+  engine may draw it, but `preview` still draws a space for a tab, and starts a new line at a break.
+  So rule 7 holds only for lines that have neither.
 
 ## Rules that must always hold
 1. The ink of two letters on a line never touches, even diagonally.
@@ -13,16 +15,20 @@ None.
    written plainly or by one of the escapes in README.md.
 6. A mistake in a sheet is reported with its place, and a failed build harms neither the sheets nor
    the last good font description.
+7. An engine that draws a line from an exported .fnt and its pages shows exactly the pixels that
+   `preview` shows, if the font has its characters.
+8. No two pictures on a page touch, even diagonally, and none touches the edge.
+9. An export never harms a sheet, or leaves a .fnt with the wrong pages.
 
 ## Other rules
-- The font description is one JSON file, and there's no other format.
+- `build` writes one JSON file. `export` writes BMFont's text form, with the same advances and pairs.
 - A pair closes up by at most half of either letter's advance. Otherwise a full stop could slide so
   far under a T that the letters on either side of it met.
 - Lines aren't kept apart from each other. Ink in one line's lowest row can touch ink in the next
   one's highest, unless the ascent has a row to spare.
 - A letter is too tall if it has ink above the ascent or below the descent, even if it would fit
-  when moved. `build` and `preview` write it whole, report it and exit with 1. `missing` doesn't
-  report it.
+  when moved. `build`, `export` and `preview` write it whole, report it and exit with 1. `missing`
+  doesn't report it.
 - An accent that overlaps other ink is reported, unless it goes on the middle anchor. One that
   doesn't get that warning, and adds no pixel to the letter as assembled so far, is reported as
   adding no ink. Either way the letter is still written, and the warning is at its `compose`.
@@ -40,6 +46,11 @@ None.
   the chosen one lacks the anchor or can't be composed.
 - A letter with no ink keeps the width that it was drawn with, and its advance includes the gap.
 - `--out` can't lead to one of the font's sheets, or to any .sheet or .SHEET file, even by a link.
+  Nor can any file that `export` would write.
+- A glyph with no ink takes no room on a page, so it's never too large for one. An export that's
+  refused for a large glyph reports just those glyphs, in order of code, and no warnings.
+- A page's blank pixels are transparent black.
+- Exports to one folder take turns.
 - Sheets and translations have to be UTF-8, with or without a byte-order mark.
 - Lines end with LF or CR LF. A sheet or a PO file is refused if one ends with CR alone. In a plain
   file, a CR alone needs no glyph, and doesn't count in line numbers.
