@@ -3,6 +3,8 @@ import cli
 import file_details
 import io
 import system
+import ./atlas
+import ./bmfont
 import ./coverage
 import ./description
 import ./font { Font }
@@ -14,7 +16,8 @@ import ./translations
 
 // Compiles a pixel font. FONT is a sheet, or a folder of .sheet files.
 type Command =
-  | build(font: cli.File, Build)  // write the font description
+  | build(font: cli.File, Build)    // write the font description
+  | export(font: cli.File, Export)  // write a BMFont atlas, for a game engine
   // draw sentences, or the font's samples
   | preview(font: cli.File, sentences: List<Text>, Preview)
   | missing(font: cli.File, translations: Files)  // list the characters that the font lacks
@@ -23,6 +26,11 @@ type Files = List<cli.File> where it.size > 0
 
 data Build {
   out: cli.File?,  // save it in this file, and don't print it
+}
+
+data Export {
+  name: bmfont.Name = "font",  // call the font and its files this
+  size: atlas.PageSize?,       // make pages this many pixels a side, and not as small as will do
 }
 
 data Preview {
@@ -34,6 +42,7 @@ type Width = Int where it >= 1, "has to be at least 1"
 
 Command is cli.Cli
 Build is cli.Cli { out as "-o --out FILE" }
+Export is cli.Cli { name as "--name NAME", size as "--size N" }
 Preview is cli.Cli { width as "-w --width PIXELS", blocks as "-b --blocks" }
 
 // There's one way to change a file. It's taken only when the whole font has compiled, and the file
@@ -75,6 +84,17 @@ fn build(font_path: Path, out: Path?) -> Bool {
   warnings = font.warnings()
   report(warnings)
   io.save_or_print(out, add => description.write(font, add))
+  warnings.is_empty()
+}
+
+fn export(font_path: Path, options: Export) -> Bool {
+  claim if succeeds { has_warned(result) }
+
+  font = inputs.read_font(font_path)
+  packed = atlas.pack(font, options.size)
+  warnings = font.warnings()
+  report(warnings)
+  io.with_stdout(add => bmfont.write(font, packed, options.name, add))
   warnings.is_empty()
 }
 
@@ -192,6 +212,7 @@ fn run(command: Command) -> Bool {
 
   match command {
     :build(font, options) => build(font.path(), options.out?.path())
+    :export(font, options) => export(font.path(), options)
     :preview(font, sentences, options) => show_preview(font.path(), sentences, options)
     :missing(font, files) => list_missing(font.path(), files)
   }
