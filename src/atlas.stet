@@ -92,3 +92,18 @@ fn lay_out(pictures: [Picture], size: PageSize) -> Atlas {
 
   Atlas { size, page_count: page + 1, spots }
 }
+
+// A page's rows from the top down, with true for ink.
+pub fn Atlas.pixels(self, page: Int) -> List<List<Bool>> {
+  var grid = List.filled(@size, List.filled(@size, false))
+  for picture, spot in @spots {
+    if spot.page != page { continue }
+    for row, cells in picture.rows {
+      for column, cell in cells.bytes {
+        if cell == '#' { grid[spot.y + row][spot.x + column] = true }
+      }
+    }
+  }
+
+  grid
+}

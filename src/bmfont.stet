@@ -10,6 +10,7 @@ fn is_name(text: Str) -> Bool {
   not text.is_empty() and text.bytes.all(b => b is 'a'..='z' | 'A'..='Z' | '0'..='9' | '-' | '_')
 }
 
+pub fn fnt_file(name: Name) -> Text { "{name}.fnt" }
 pub fn page_file(name: Name, page: Int) -> Text { "{name}_{page}.png" }
 
 // The numbers in a glyph's `char` line. `yoffset` is how far its top row is below the line's top.

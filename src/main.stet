@@ -3,13 +3,14 @@ import cli
 import file_details
 import io
 import system
-import ./atlas
+import ./atlas { Atlas }
 import ./bmfont
 import ./coverage
 import ./description
 import ./font { Font }
 import ./inputs
 import ./labels
+import ./png
 import ./preview
 import ./problem { Problem, Rejected, rejected }
 import ./translations
@@ -29,6 +30,7 @@ data Build {
 }
 
 data Export {
+  out: cli.File?,              // save the .fnt and its pages in this folder, and print nothing
   name: bmfont.Name = "font",  // call the font and its files this
   size: atlas.PageSize?,       // make pages this many pixels a side, and not as small as will do
 }
@@ -42,16 +44,34 @@ type Width = Int where it >= 1, "has to be at least 1"
 
 Command is cli.Cli
 Build is cli.Cli { out as "-o --out FILE" }
-Export is cli.Cli { name as "--name NAME", size as "--size N" }
+
+Export is cli.Cli {
+  out as "-o --out FOLDER", name as "--name NAME", size as "--size N"
+}
+
 Preview is cli.Cli { width as "-w --width PIXELS", blocks as "-b --blocks" }
 
-// There's one way to change a file. It's taken only when the whole font has compiled, and the file
-// has been found not to be one of that font's sheets.
-claim never uses files except [files.read, io.save_or_print]
+// There are two ways to change a file. Each is taken only when the whole font has compiled, and the
+// file has been found not to be one of that font's sheets.
+claim never uses files except [files.read, io.save_or_print, save_atlas]
 
 claim before io.save_or_print(out, _) {
   any inputs.read_font(font_path) returned _ {
-    if out is some(path) { refuse_to_overwrite_sheets(font_path, path) returned _ }
+    if out is some(path) { refuse_to_overwrite_sheets(font_path, path, _) returned _ }
+  }
+}
+
+claim before save_atlas(folder, _, packed, name) {
+  any inputs.read_font(font_path) returned _ {
+    is_checked(font_path, folder, bmfont.fnt_file(name)) and every page in 0..packed.page_count {
+      is_checked(font_path, folder, bmfont.page_file(name, page))
+    }
+  }
+}
+
+spec fn is_checked(font_path: Path, folder: Path, file: Str) -> Bool {
+  any check_export_file(from, into, name) returned _ {
+    from == font_path and into == folder and name == file
   }
 }
 
@@ -79,7 +99,7 @@ fn build(font_path: Path, out: Path?) -> Bool {
     }
   }
 
-  if out is some(path) { refuse_to_overwrite_sheets(font_path, path) }
+  if out is some(path) { refuse_to_overwrite_sheets(font_path, path, "--out") }
   font = inputs.read_font(font_path)
   warnings = font.warnings()
   report(warnings)
@@ -92,10 +112,46 @@ fn export(font_path: Path, options: Export) -> Bool {
 
   font = inputs.read_font(font_path)
   packed = atlas.pack(font, options.size)
+  out = options.out?.path()
+  if out is some(folder) {
+    check_export_file(font_path, folder, bmfont.fnt_file(options.name))
+    for page in 0..packed.page_count {
+      check_export_file(font_path, folder, bmfont.page_file(options.name, page))
+    }
+  }
+
   warnings = font.warnings()
   report(warnings)
-  io.with_stdout(add => bmfont.write(font, packed, options.name, add))
+  if out is some(folder) {
+    save_atlas(folder, font, packed, options.name)
+  } else {
+    io.with_stdout(add => bmfont.write(font, packed, options.name, add))
+  }
+
   warnings.is_empty()
+}
+
+// Links are followed only to see where they lead. The limits refuse one that leaves the folder.
+fn check_export_file(font_path: Path, folder: Path, name: Str) {
+  path: Path = "{folder}/{name}"
+  refuse_to_overwrite_sheets(font_path, path.any_links(), "an exported file")
+  if io.stat(path.any_links())?.kind == :folder { fail io.error(path, :is_folder) }
+}
+
+// The .fnt is removed first and saved last, and each step is durable before the next begins. So
+// whenever there's a .fnt, its pages are there too.
+fn save_atlas(out: Path, source: Font, packed: Atlas, name: bmfont.Name) {
+  folder = io.Folder.open_or_create(out)
+  _lock = folder.lock()
+  folder.remove(bmfont.fnt_file(name))
+  for page in 0..packed.page_count {
+    // A link is replaced and not followed, since it could lead to another page.
+    file = bmfont.page_file(name, page)
+    if folder.stat(file)?.kind == :link { folder.remove(file) }
+    folder.save(file, png.encode(packed.pixels(page)))
+  }
+
+  folder.save_with(bmfont.fnt_file(name), add => bmfont.write(source, packed, name, add))
 }
 
 spec fn is_other_file(sheet: Path, out: Path) -> Bool {
@@ -113,14 +169,15 @@ fn has_sheet_name(path: Path) -> Bool {
   inputs.is_sheet_name(name)
 }
 
-fn refuse_to_overwrite_sheets(font_path: Path, out: Path) {
+// `subject` is what the refusal calls the file.
+fn refuse_to_overwrite_sheets(font_path: Path, out: Path, subject: Str) {
   claim if succeeds {
     any inputs.sheet_paths(from) returned listed {
       from == font_path and every path in listed { is_other_file(path, out) }
     }
   }
 
-  refusal = rejected("{out}", "--out can't be a sheet")
+  refusal = rejected("{out}", "{subject} can't be a sheet")
   if has_sheet_name(out) or has_sheet_name(destination(out)) { fail refusal }
   sheets = inputs.sheet_paths(font_path)
   for at, sheet in sheets {

@@ -1,8 +1,11 @@
 // These tests run the real main on a simulated machine.
 import file_details
 import json
-import server/scenarios { CommandResult, check_all_or_nothing, read_file, run_command, write_file }
+import server/scenarios {
+  CommandResult, check_all_or_nothing, read_file, read_file_bytes, run_command, write_file,
+}
 import ./model { Design, Model }
+import ./viewer
 
 const sheet = """
   ascent 4
@@ -886,5 +889,155 @@ test "export takes just the names and sizes that it should" with scenarios {
       result = run_command("export f.sheet {option}")
       expect result.exit_code == 2 and result.stdout == "" and result.stderr.contains(option[..6])
     }
+  })
+}
+
+fn page_at(path: Str) -> List<Text> {
+  grid = viewer.view(read_file_bytes(path) else panic("there's no {path}"))
+  grid.map(row => row.map(is_ink => if is_ink { "#" } else { "." }).join(""))
+}
+
+test "export makes the folder, and saves the .fnt and its page there" with scenarios {
+  with_tool(() => {
+    write_file("f.sheet", top_sheet)
+    expect run_command("export f.sheet {each("-o", "--out")} game/fonts") == CommandResult {}
+    expect io.list_names("game/fonts") == ["font.fnt", "font_0.png"]
+    expect read_file("game/fonts/font.fnt") == top_fnt
+    page = page_at("game/fonts/font_0.png")
+    expect page[..5] == [
+      "................",
+      ".###.##.###.#...",
+      "..#..##.###.....",
+      "..#..#..........",
+      "..#.............",
+    ]
+    expect page[5..] == List.filled(11, ".".repeat(16))
+  })
+}
+
+test "a font with no glyphs still gets a page" with scenarios {
+  with_tool(() => {
+    write_file("f.sheet", "ascent 1\ndescent 0")
+    expect run_command("export f.sheet -o game --size 4") == CommandResult {}
+    expect (read_file("game/font.fnt") else "").ends_with("chars count=0\nkernings count=0\n")
+    expect page_at("game/font_0.png") == ["....", "....", "....", "...."]
+  })
+}
+
+// Each entry of the folder, with its bytes if it leads to a file, and whether it's a link.
+fn contents_of(folder: Str) -> Map<Text, (List<u8>?, Bool)> {
+  Map.of(io.list(system.any_path(folder)), entry => {
+    path = system.any_path("{folder}/{entry.name}")
+    bytes: List<u8>? = if io.stat(path)?.kind == :file { io.read(path) } else { none }
+    (entry.name, (bytes, io.stat_no_follow(path)?.kind == :link))
+  })
+}
+
+// With `--size 5`, each of its letters has a page.
+const two_page_sheet = "ascent 3\ndescent 0\nletters i L\n## #.\n## #.\n## ## <\n"
+
+test "exporting again replaces the .fnt and its pages, and nothing else" with scenarios {
+  with_tool(() => {
+    write_file("f.sheet", two_page_sheet)
+    write_file("game/notes.txt", "notes")
+    expect run_command("export f.sheet -o game --size 5") == CommandResult {}
+    expect run_command("export f.sheet -o game --size 5 --name bold") == CommandResult {}
+    expect run_command("export font -o fresh") == CommandResult {}
+    var expected = contents_of("game")
+    expect expected.size == 7
+    for name, entry in contents_of("fresh") { expected[name] = entry }
+
+    expect run_command("export font -o game") == CommandResult {}
+    expect contents_of("game") == expected
+  })
+}
+
+test "an export that's refused creates and changes nothing" with scenarios {
+  arguments = each("wide --size 6", "slip", "gone", "font --name ../font", "font --size 3")
+  with_tool(() => {
+    write_file("wide", wide_sheet)
+    write_file("slip", wide_sheet + "letters x")
+    expect run_command("export font -o game") == CommandResult {}
+    earlier = (contents_of("."), contents_of("game"))
+    result = run_command("export {arguments} -o {each("game", "new/fonts")}")
+    expect result.exit_code == 2 and result.stdout == "" and result.stderr != ""
+    expect (contents_of("."), contents_of("game")) == earlier
+  })
+}
+
+fn export_two_pages() -> CommandResult { run_command("export game/a.txt -o game --size 5") }
+
+// The scene starts with a good export, so that a later one has something to harm.
+fn with_export(scene: fn()) {
+  with_tool(() => {
+    write_file("game/a.txt", two_page_sheet)
+    expect export_two_pages() == CommandResult {}
+    scene()
+  })
+}
+
+const exported_files: List<Text> = ["font.fnt", "font_0.png", "font_1.png"]
+
+// Puts a chain of links in the place of one of game's files.
+fn link(file: Str, target: Str, links: Int) {
+  io.remove(system.any_path("game/{file}"))
+  var next: Text = target
+  for step in 1..=links {
+    name: Text = if step == links { file } else { "link{step}" }
+    file_details.make_symlink(system.any_path(next), system.any_path("game/{name}"))
+    next = name
+  }
+}
+
+test "an export is refused if any of its files leads to a sheet" with scenarios {
+  file = each(exported_files)
+  with_export(() => {
+    write_file("game/bold.sheet", sheet)
+    write_file("game/BOLD.SHEET", sheet)
+    links = each(0..=2)
+    if links == 0 {
+      io.remove(system.any_path("game/{file}"))
+      file_details.make_hard_link("game/a.txt", system.any_path("game/{file}"))
+    } else {
+      link(file, each("a.txt", "bold.sheet", "BOLD.SHEET", "new.sheet"), links)
+    }
+
+    earlier = contents_of("game")
+    expect export_two_pages() == refused("game/{file}: an exported file can't be a sheet")
+    expect contents_of("game") == earlier
+  })
+}
+
+test "a sheet that has an exported file's name is safe" with scenarios {
+  file = each(exported_files)
+  with_export(() => {
+    write_file("game/{file}", two_page_sheet)
+    earlier = contents_of("game")
+    expect run_command("export game/{file} -o ./game --size 5")
+      == refused("./game/{file}: an exported file can't be a sheet")
+    expect contents_of("game") == earlier
+  })
+}
+
+test "so is a folder that has one" with scenarios {
+  file = each(exported_files)
+  with_export(() => {
+    io.remove(system.any_path("game/{file}"))
+    io.make_folders(system.any_path("game/{file}"))
+    earlier = contents_of("game")
+    expect export_two_pages() == refused("game/{file}: it's a folder")
+    expect contents_of("game") == earlier
+  })
+}
+
+test "any other link is replaced, even one to another of the export's files" with scenarios {
+  (file, target) = (each(exported_files), each(exported_files + ["notes.txt", "gone"]))
+  if file == target { return }
+  with_export(() => {
+    write_file("game/notes.txt", "notes")
+    expected = contents_of("game")
+    link(file, target, 1)
+    expect export_two_pages() == CommandResult {}
+    expect contents_of("game") == expected
   })
 }
