@@ -50,7 +50,8 @@
 - A glyph with no ink takes no room on a page, so it's never too large for one. An export that's
   refused for a large glyph reports just those glyphs, in order of code, and no warnings.
 - A page's blank pixels are transparent black.
-- Exports to one folder take turns. The .fnt is a new file each time, with the usual permissions.
+- Exports to one folder take turns, so one is refused on a disk that can't lock a folder.
+- The .fnt is a new file each time, with the usual permissions.
 - A link in the place of a .fnt or a page is replaced, and what it led to is left alone. The export
   is refused if there's a folder in that place, or a link that leaves FOLDER, since that can't be
   checked for a sheet.

@@ -1041,3 +1041,58 @@ test "any other link is replaced, even one to another of the export's files" wit
     expect contents_of("game") == expected
   })
 }
+
+// Its pages have the same size as those of two_page_sheet, but other pictures.
+const three_page_sheet =
+  "ascent 3\ndescent 0\nletters H O T\n#.# ### ###\n### #.# .#.\n#.# ### .#. <\n"
+
+// What an engine would load from the folder: the .fnt, and each page that it names.
+fn loaded(folder: Str) -> (Text, List<List<u8>?>)? {
+  fnt = try read_file("{folder}/font.fnt")
+  files =
+    fnt.lines().filter(line => line.starts_with("page ")).filter_map(line => line.split('"').get(1))
+
+  pages = files.map(file => read_file_bytes("{folder}/{file}"))
+  (fnt, pages)
+}
+
+test "whatever fails, a .fnt is never left with the wrong pages" with scenarios {
+  with_export(() => {
+    write_file("new.sheet", three_page_sheet)
+    expect run_command("export new.sheet -o fresh --size 5") == CommandResult {}
+    (earlier, wanted) = (loaded("game"), loaded("fresh"))
+    result = simulate(() => run_command("export new.sheet -o game --size 5"))
+    if each(false, true) { scenarios.power_loss() }
+
+    found = loaded("game")
+    expect found == wanted or (result.exit_code != 0 and (found is none or found == earlier))
+    expect read_file("game/a.txt") == two_page_sheet and read_file("new.sheet") == three_page_sheet
+
+    expect run_command("export new.sheet -o game --size 5") == CommandResult {}
+    expect loaded("game") == wanted
+  })
+}
+
+test "two exports to one folder don't mix their files" with scenarios {
+  with_tool(() => {
+    write_file("two.sheet", two_page_sheet)
+    write_file("three.sheet", three_page_sheet)
+    if each(false, true) {
+      expect run_command("export font -o game") == CommandResult {}
+    }
+
+    scenarios.check_concurrent(
+      "export two.sheet -o game --size 5",
+      "export three.sheet -o game --size 5",
+    )
+  })
+}
+
+test "an export that can't lock its folder changes nothing" with scenarios {
+  with_export(() => {
+    expected = contents_of("game")
+    scenarios.main_host().edit_disk(disk => { disk.has_flock = false })
+    expect export_two_pages() == refused("game: the disk or system doesn't support that")
+    expect contents_of("game") == expected
+  })
+}
