@@ -4,6 +4,7 @@ import json
 import server/scenarios {
   CommandResult, check_all_or_nothing, read_file, read_file_bytes, run_command, write_file,
 }
+import ./engine
 import ./model { Design, Model }
 import ./viewer
 
@@ -1094,5 +1095,49 @@ test "an export that can't lock its folder changes nothing" with scenarios {
     scenarios.main_host().edit_disk(disk => { disk.has_flock = false })
     expect export_two_pages() == refused("game: the disk or system doesn't support that")
     expect contents_of("game") == expected
+  })
+}
+
+// How many pixels a page has beyond the least that its font needs.
+type Slack = Int where 0 <= it <= 8
+
+test "an engine draws any exported font as the preview and a slow model do" (
+  design: Design,
+  slack: Slack?,
+  word: [LetterIndex; 6],
+) with scenarios {
+  expected = Model(design)
+  sides = expected.letters.filter_map(letter => {
+    rows = letter.ink.map(cell => cell.1)
+    max(letter.width, (try rows.max()) - (try rows.min()) + 1)
+  })
+
+  least = max(4, 2 + (sides.max() else 0))
+  size: Text = if slack is some(extra) { "--size {least + extra}" } else { "" }
+  with_tool(() => {
+    write_file("s", expected.sheet)
+    expect run_command("export s --size {least - 1}").exit_code == 2
+    exported = run_command("export s -o game {size}")
+    fnt = read_file("game/font.fnt") else ""
+    expect run_command("export s {size}") == CommandResult { ..exported, stdout: fnt }
+
+    game = engine.load(fnt, file => read_file_bytes("game/{file}") else [])
+    expect game.is_tidy()
+    expect game.common["lineHeight"] == expected.ascent + expected.descent
+    for at, letter in expected.letters {
+      expect game.draw(model.names[at]) == letter.ink
+      expect game.chars[97 + at]["xadvance"] == letter.width + expected.gap
+      for next, following in expected.letters {
+        amount = expected.kerning(letter, following)
+        expect game.kernings.get((97 + at, 97 + next)) == if amount == 0 { none } else { amount }
+      }
+    }
+
+    text = word.map(index => model.names[index]).join("")
+    shown = run_command("preview s {text}")
+    expect exported == CommandResult { ..shown, stdout: "" }
+    picture = shown.stdout.lines()[1..].map(row => "{row}")
+    baseline = picture.find_where(row => row.ends_with("<")) else panic("no baseline")
+    expect game.draw(text) == hashes(picture, 0, baseline + 1).sorted()
   })
 }
