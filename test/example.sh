@@ -13,6 +13,22 @@ ln -s /dev/stdout piped
 "$PROGRAM" build "$example/font" -o piped > redirected
 cmp redirected font.json
 
+"$PROGRAM" export "$example/font" -o game
+"$PROGRAM" export "$example/font" | cmp - game/font.fnt
+
+# A link that leaves the folder is refused before anything is changed, wherever it leads.
+cp -R "$example/font" sheets
+cp game/font.fnt earlier.fnt
+for target in ../sheets/latin.sheet ../font.json; do
+  ln -sf "$target" game/font_0.png
+  code=0
+  "$PROGRAM" export sheets -o game 2> /dev/null || code=$?
+  [ "$code" = 2 ]
+  [ -L game/font_0.png ]
+  cmp game/font.fnt earlier.fnt
+done
+diff -r "$example/font" sheets
+
 "$PROGRAM" preview "$example/font" --blocks > samples
 grep -qF 'Zażółć gęślą jaźń!' samples
 

@@ -22,6 +22,11 @@ awk 'BEGIN {
 "$PROGRAM" build large.sheet -o large.json
 [ "$(grep -c '"char"' large.json)" = 2001 ]
 
+"$PROGRAM" export large.sheet -o one --size 4096
+[ "$(grep -c '^char ' one/font.fnt)" = 2001 ]
+"$PROGRAM" export large.sheet -o many --size 32
+[ "$(grep -c '^page ' many/font.fnt)" = "$(ls many | grep -c png)" ]
+
 awk 'BEGIN { for (i = 0; i < 200000; i++) print "一丁七 万丈三 上下不 与丐丑"; print "é" }' > large.txt
 code=0
 "$PROGRAM" missing large.sheet large.txt > listing || code=$?
