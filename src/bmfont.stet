@@ -1,7 +1,8 @@
 // The .fnt file, in BMFont's text form, which tells a game engine how to draw from an atlas.
 import ./atlas { Atlas, Picture }
 import ./font { Font }
-import ./glyph { Glyph }
+import ./glyph { Glyph, has_ink }
+import ./spacing { is_closest }
 
 // It's safe in a file's name, and between the .fnt's quotes.
 pub type Name = Text where is_name(it), "has to be ASCII letters, digits, hyphens and underscores"
@@ -25,7 +26,25 @@ data CharLine {
   page: Int = 0,
 }
 
+// Whether an engine that copies the line's box from the page gets the letter's pixels and no
+// others, at their height above the baseline.
+spec fn draws(line: CharLine, page: [List<Bool>], base: Int, letter: Glyph) -> Bool {
+  top = base - line.yoffset
+  (every p in letter.ink { 0 <= p.x < line.width and top - line.height <= p.y < top })
+    and every row in 0..line.height {
+      every column in 0..line.width {
+        0 <= line.y + row < page.size
+          and 0 <= line.x + column < page[line.y + row].size
+          and page[line.y + row][line.x + column] == has_ink(letter.ink, column, top - 1 - row)
+      }
+    }
+}
+
 fn char_line(source: Font, packed: Atlas, character: Char, letter: Glyph) -> CharLine {
+  claim result.id == Int(character) and result.xadvance == letter.width + source.spacing.gap
+  claim 0 <= result.page < packed.page_count
+  claim draws(result, packed.pixels(result.page), source.ascent, letter)
+
   blank = CharLine { id: Int(character), xadvance: source.spacing.advance(letter) }
   if letter.ink.is_empty() { return blank }
   spot = packed.spots[Picture.of(letter)]
@@ -49,6 +68,18 @@ data Pair { second: Char, amount: Int }
 
 // The characters that are closed up when they follow this letter, in order of code.
 fn pairs_after(source: Font, letter: Glyph) -> List<Pair> {
+  claim every pair in result {
+    source.glyphs.get(pair.second) is some(following)
+      and pair.amount < 0
+      and is_closest(source.spacing, letter, following.value, pair.amount)
+  }
+
+  // A pair is left out only if it can't be closed up.
+  claim every second, following in source.glyphs {
+    (any pair in result { pair.second == second })
+      or is_closest(source.spacing, letter, following.value, 0)
+  }
+
   var pairs = List<Pair>()
   for second, following in source.glyphs {
     amount = source.spacing.kerning(letter, following.value)
