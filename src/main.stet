@@ -132,15 +132,70 @@ fn export(font_path: Path, options: Export) -> Bool {
 }
 
 // Links are followed only to see where they lead. The limits refuse one that leaves the folder.
-fn check_export_file(font_path: Path, folder: Path, name: Str) {
+fn export_path(folder: Path, name: Str) -> Path {
   path: Path = "{folder}/{name}"
-  refuse_to_overwrite_sheets(font_path, path.any_links(), "an exported file")
-  if io.stat(path.any_links())?.kind == :folder { fail io.error(path, :is_folder) }
+  path.any_links()
+}
+
+fn check_export_file(font_path: Path, folder: Path, name: Str) {
+  claim if succeeds {
+    any refuse_to_overwrite_sheets(from, checked, _) returned _ {
+      from == font_path and checked == export_path(folder, name)
+    }
+  }
+
+  path = export_path(folder, name)
+  refuse_to_overwrite_sheets(font_path, path, "an exported file")
+  if io.stat(path)?.kind == :folder { fail io.error(path, :is_folder) }
+}
+
+spec fn is_page_file(file: Str, packed: Atlas, name: bmfont.Name) -> Bool {
+  any page in 0..packed.page_count { file == bmfont.page_file(name, page) }
+}
+
+// Whether the page's picture has been saved durably, under the name that the .fnt gives it.
+spec fn has_saved_page(packed: Atlas, name: bmfont.Name, page: Int) -> Bool {
+  any io.Folder.save(_, file, bytes, _, durable) returned _ {
+    durable and file == bmfont.page_file(name, page) and any png.encode(grid) returned encoded {
+      bytes == encoded
+        and any Atlas.pixels(from, number) returned drawn {
+          identical(from, packed) and number == page and grid == drawn
+        }
+    }
+  }
 }
 
 // The .fnt is removed first and saved last, and each step is durable before the next begins. So
 // whenever there's a .fnt, its pages are there too.
 fn save_atlas(out: Path, source: Font, packed: Atlas, name: bmfont.Name) {
+  claim never uses files except [
+    files.read,
+    io.Folder.open_or_create,
+    io.Folder.lock,
+    io.Folder.remove,
+    io.Folder.save,
+    io.Folder.save_with,
+  ]
+  claim before io.Folder.open_or_create(path) { path == out }
+  claim before io.Folder.remove(_, file, _) {
+    io.Folder.lock returned _
+      and (file == bmfont.fnt_file(name) or is_page_file(file, packed, name))
+  }
+
+  // No page changes while there's a .fnt.
+  claim before io.Folder.save(_, file, _, _, _) {
+    is_page_file(file, packed, name)
+      and not io.Folder.save_with called
+      and any io.Folder.remove(_, removed, durable) returned _ {
+        durable and removed == bmfont.fnt_file(name)
+      }
+  }
+
+  claim before io.Folder.save_with(_, file, _, _, _) {
+    file == bmfont.fnt_file(name)
+      and every page in 0..packed.page_count { has_saved_page(packed, name, page) }
+  }
+
   folder = io.Folder.open_or_create(out)
   _lock = folder.lock()
   folder.remove(bmfont.fnt_file(name))
