@@ -1,12 +1,14 @@
 # pixelfont
 
 Compiles text sheets of letters, drawn in dots and hashes, into a pixel font. It assembles accented
-letters, spaces each pair by its shapes, previews sentences, and lists what translations still lack.
+letters, spaces each pair by its shapes, exports an atlas for game engines, previews sentences, and
+lists what translations still lack.
 
 Build it with `stet build`, which writes tmp/main. A font is one sheet, or a folder of .sheet files,
 whose endings may be in any case.
 
     tmp/main build example/font -o tmp/font.json
+    tmp/main export example/font -o tmp/fonts
     tmp/main preview example/font --blocks
     tmp/main preview example/font --width 60 "Twój miecz jest tępy."
     tmp/main missing example/font example/translations/*
@@ -83,6 +85,28 @@ It's JSON, with `line_height`, `ascent`, `descent` and a list of `glyphs` like t
 To draw a glyph, put the top left corner of `rows` at the pen, `top` pixels above the baseline. Then
 move the pen right by `advance`, plus the next character's entry in `kerning` if it has one.
 
+## Exporting for a game engine
+    tmp/main export example/font -o tmp/fonts --name ui --size 256
+
+This writes a BMFont: ui.fnt, in the text form, and its pages ui_0.png, ui_1.png and so on. Load the
+.fnt in your engine, with the pages beside it and smoothing off. It has the advances and pairs of
+`build`, and a tall letter is reported and exported whole.
+
+| Option | Meaning |
+|-|-|
+| `-o FOLDER`, `--out FOLDER` | Where to write. It's created if needed. Without it, the .fnt is printed and nothing is written. |
+| `--name NAME` | The name of the font and its files, in ASCII letters, digits, hyphens and underscores. It's `font` by default. |
+| `--size N` | A page's side, from 4 to 4096 pixels. By default it's the smallest of 16, 32, 64 … 1024 that needs only one page, or else 1024. |
+
+A page is 8-bit RGBA, with opaque white ink on a transparent ground. Glyphs with the same picture
+share a spot. Pictures go tallest first and then by their lowest code, in rows from the top left,
+with a blank pixel between them and around the page's edge. Earlier gaps aren't filled.
+
+Nothing is created or changed if a glyph is too large for a page, a sheet has a mistake, or a file
+that would be written leads to a sheet. Exporting again replaces the .fnt and its pages, and leaves
+all other files alone, even spare pages from a larger export. If it fails or is killed partway, the
+.fnt may be gone, but it's never left with the wrong pages. Export again to get it back.
+
 ## Translations
 For each character that the font lacks, `missing` says where it's first used and whether it can be
 composed from what's already drawn. A file's ending, in any case, says how it's read.
@@ -113,21 +137,34 @@ names no character. So `&nbsp;` isn't checked as U+00A0, and nor is an escaped �
 The names of an entry's fields, and that `rows` has no blank row at the top or bottom, are only
 tested.
 
+**The atlas.** Proved:
+- No two pictures on a page touch, even diagonally, and none touches the edge. A page has the ink of
+  its pictures, and no other.
+- Every glyph with ink gets a spot. Packing is refused only if a glyph is too large for a page.
+- The numbers for a glyph's `char` line pick out just that letter's pixels from its page, at their
+  height above the baseline, and give the advance of `build`.
+- The pairs that are found for a letter are just those that can be closed up, each as far as
+  "Spacing" allows.
+
+The order of packing, sharing spots, the default size, writing those numbers as the .fnt's text and
+encoding the PNGs are only tested. So is that a whole line matches the preview: a small engine loads
+random fonts from the exported files and draws from them, and a script reads pages with Python's zlib.
+
 **Accents.** Proved:
 - A composed letter has just the pixels of its base and its accents, however many are stacked. Each
   accent's pin is on its anchor, and its own anchors move with it.
 - A sheet's own recipe is the one that's followed, and a drawn letter is never replaced.
 - A recipe is refused only if its base, an accent or an anchor isn't there.
 - An accent that adds no pixel to the letter so far gets a warning, with its name, its letter and
-  its place. When `build` or `preview` does its job, it prints that and exits with 1.
+  its place. When `build`, `export` or `preview` does its job, it prints that and exits with 1.
 
 Choosing Unicode's recipe and its base, finding overlaps, which of the two warnings an accent gets,
 that a sound accent gets none, and that a sound font is accepted as a whole are only tested.
 
 **Tall letters.** It's proved that the letters found to be too tall are just those with ink above or
-below the line. When `build` or `preview` does its job, it's proved to print a warning with the name
-and place of each, and to exit with 1 if there are any. The number of rows in a warning is only
-tested.
+below the line. When `build`, `export` or `preview` does its job, it's proved to print a warning with
+the name and place of each, and to exit with 1 if there are any. The number of rows in a warning is
+only tested.
 
 **Previews.** It's proved that the letters' positions keep them apart, and that painting a line onto
 its grid loses no pixel. That the grid is large enough is checked on every call. That a preview paints
@@ -152,6 +189,10 @@ has been found not to be one of its sheets. That other fonts' sheets are safe to
 is that the description reaches the file, and is whole there: a test kills a build, cuts its power
 and fails its disk, and checks that the description is the old one or the new one.
 
+It's proved that an export saves or removes only its .fnt and its pages, that it removes the .fnt
+before it saves any page, and that it saves the new .fnt only after every page. That this holds up
+through a kill, a power cut, a failing disk or a second export at the same time is only tested.
+
 **Reading sheets.** It's proved that the text of every sheet that's found is passed to the reader.
 Finding a folder's sheets, getting their drawings into the font, and the places of their mistakes
 are only tested.
@@ -161,4 +202,4 @@ accents, and compare the description, the warnings and the preview with a slow m
 random JSON, PO, .properties, .xml and plain files, and check each string and place.
 
 Every pair is measured, even with `tuck 0`, so 2,000 letters build in under a second, and 20,000 in
-about half a minute.
+about half a minute. `export` measures each pair twice, so it takes about twice as long.
