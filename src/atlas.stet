@@ -178,7 +178,6 @@ pub fn Atlas.pixels(self, page: Int) -> List<List<Bool>> {
 
   var grid = List.filled(@size, List.filled(@size, false))
   for picture, spot in @spots {
-    invariant grid.size == @size and every row in grid { row.size == @size }
     invariant every y in 0..@size {
       every x in 0..@size {
         grid[y][x] == any done, at in @spots {
@@ -214,8 +213,6 @@ fn stamp(edit grid: List<List<Bool>>, picture: Picture, spot: Spot) {
   claim is_stamped(grid, old grid, picture, spot, picture.rows.size, 0)
 
   for row, cells in picture.rows {
-    invariant is_stamped(grid, old grid, picture, spot, row, 0)
-
     for column, cell in cells.bytes {
       invariant is_stamped(grid, old grid, picture, spot, row, column)
 
