@@ -21,7 +21,7 @@
 9. An export never harms a sheet, or leaves a .fnt with the wrong pages.
 
 ## Other rules
-- `build` writes one JSON file. `export` writes BMFont's text form, with the same advances and pairs.
+- The font description is one JSON file. The only other format is the BMFont that `export` writes.
 - A pair closes up by at most half of either letter's advance. Otherwise a full stop could slide so
   far under a T that the letters on either side of it met.
 - Lines aren't kept apart from each other. Ink in one line's lowest row can touch ink in the next

@@ -148,7 +148,7 @@ tested.
 
 The order of packing, sharing spots, the default size, writing those numbers as the .fnt's text and
 encoding the PNGs are only tested. So is that a whole line matches the preview: a small engine loads
-random fonts from the exported files and draws from them, and a script reads pages with Python's zlib.
+random fonts from the exported files and draws from them. A script reads pages with Python's zlib.
 
 **Accents.** Proved:
 - A composed letter has just the pixels of its base and its accents, however many are stacked. Each
@@ -191,7 +191,8 @@ and fails its disk, and checks that the description is the old one or the new on
 
 It's proved that an export saves or removes only its .fnt and its pages, that it removes the .fnt
 before it saves any page, and that it saves the new .fnt only after every page. That this holds up
-through a kill, a power cut, a failing disk or a second export at the same time is only tested.
+through a kill, a power cut, a failing disk or a second export at the same time is only tested. So
+is joining the folder and a file's name into the path that's checked for a sheet.
 
 **Reading sheets.** It's proved that the text of every sheet that's found is passed to the reader.
 Finding a folder's sheets, getting their drawings into the font, and the places of their mistakes
