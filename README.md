@@ -162,9 +162,9 @@ Choosing Unicode's recipe and its base, finding overlaps, which of the two warni
 that a sound accent gets none, and that a sound font is accepted as a whole are only tested.
 
 **Tall letters.** It's proved that the letters found to be too tall are just those with ink above or
-below the line. When `build`, `export` or `preview` does its job, it's proved to print a warning with
-the name and place of each, and to exit with 1 if there are any. The number of rows in a warning is
-only tested.
+below the line. When `build`, `export` or `preview` does its job, it's proved to print a warning
+with the name and place of each, and to exit with 1 if there are any. The number of rows in a
+warning is only tested.
 
 **Previews.** It's proved that the letters' positions keep them apart, and that painting a line onto
 its grid loses no pixel. That the grid is large enough is checked on every call. That a preview paints
