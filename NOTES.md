@@ -1,13 +1,17 @@
 # Notes
 
 ## Open questions
-- What should a font's own glyph for a tab or a line break do? `export` writes every glyph, so an
-  engine may draw it, but `preview` still draws a space for a tab, and starts a new line at a break.
-  So rule 7 holds only for lines that have neither.
+- What should happen when `digits N` is so small that a digit would run into the next letter? The
+  ticket gives every digit an advance of N, but rule 1 outranks it. So that font is refused as a
+  mistake at its `digits` line, with the least N that would do. It could be widened with a warning
+  instead.
+- Should `digits N` have to leave the whole `gap` after a digit? Today one blank column is enough,
+  since the ticket puts N in place of the width plus the gap, and rule 1 needs no more.
 
 ## Rules that must always hold
 1. The ink of two letters on a line never touches, even diagonally.
-2. Each pair sits as close as its shapes and the font's settings allow.
+2. Each pair sits as close as its shapes and the font's settings allow. With `digits`, a pair that
+   has a digit isn't closed up at all.
 3. An assembled letter has every pixel of its base and of its accents, and no others. An accent that
    can't be seen is always reported.
 4. A letter that goes above or below the line is reported, and is never clipped.
@@ -16,9 +20,11 @@
 6. A mistake in a sheet is reported with its place, and a failed build harms neither the sheets nor
    the last good font description.
 7. An engine that draws a line from an exported .fnt and its pages shows exactly the pixels that
-   `preview` shows, if the font has its characters.
+   `preview` shows, if the font has its characters and the line has no tab or line break.
 8. No two pictures on a page touch, even diagonally, and none touches the edge.
 9. An export never harms a sheet, or leaves a .fnt with the wrong pages.
+10. With `digits`, swapping one of the font's digits for another moves no other character of an
+    unbroken line.
 
 ## Other rules
 - The font description is one JSON file. The only other format is the BMFont that `export` writes.
@@ -44,7 +50,11 @@
   advice from `missing` follows the same choice.
 - The chosen base needs the anchor, and an anchor takes one accent. No other base is tried, even if
   the chosen one lacks the anchor or can't be composed.
-- A letter with no ink keeps the width that it was drawn with, and its advance includes the gap.
+- A letter with no ink keeps the width that it was drawn with, and its advance includes the gap,
+  unless `digits` sets it.
+- Whether `digits` is too small goes by the shapes of the font's own letters, and not by widths. So a
+  slanted digit may reach past its advance, and one with no ink may be any width. A preview's box
+  isn't one of those letters, so such a slanted digit can touch it.
 - `--out` can't lead to one of the font's sheets, or to any .sheet or .SHEET file, even by a link.
   Nor can any file that `export` would write.
 - A glyph with no ink takes no room on a page, so it's never too large for one. An export that's
@@ -73,3 +83,4 @@
 - `missing` prints no list if any of its files can't be read.
 - A preview draws a box for a missing character and a space for a tab. It grows to show a tall letter
   whole, and never breaks a word. A break drops one space, and any others may run past the width.
+  So may a digit that reaches past the line's last letter, and it's drawn whole.
