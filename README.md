@@ -92,6 +92,10 @@ This writes a BMFont: ui.fnt, in the text form, and its pages ui_0.png, ui_1.png
 .fnt in your engine, with the pages beside it and smoothing off. It has the advances and pairs of
 `build`, and a tall letter is reported and exported whole.
 
+A font's own glyph for a tab or a line break is exported like any other, though `preview` draws a
+space for a tab and starts a new line at a break. So an engine need only match the preview on lines
+that have neither.
+
 | Option | Meaning |
 |-|-|
 | `-o FOLDER`, `--out FOLDER` | Where to write. It's created if needed. Without it, the .fnt is printed and nothing is written. |

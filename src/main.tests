@@ -1141,3 +1141,15 @@ test "an engine draws any exported font as the preview and a slow model do" (
     expect game.draw(text) == hashes(picture, 0, baseline + 1).sorted()
   })
 }
+
+test "a glyph for a tab or a line break is exported, though a preview doesn't draw it"
+    with scenarios {
+  with_tool(() => {
+    write_file("f.sheet", sheet_of("a U+0009 U+000A") + "letters space\n. <")
+    expect run_command("export f.sheet -o game") == CommandResult {}
+    fnt = read_file("game/font.fnt") else ""
+    game = engine.load(fnt, file => read_file_bytes("game/{file}") else [])
+    expect game.draw("a\t\n") == [(0, 0), (2, 0), (4, 0)]
+    expect run_command("preview f.sheet 'a\ta\na'").stdout == "a a\n#...# <\n\na\n# <\n\n"
+  })
+}
