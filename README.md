@@ -48,6 +48,7 @@ adds none, or a missing character.
 | `ascent N`, `descent N` | The rows above and below the baseline. Both are required, and their sum is the line height. |
 | `gap N` | The blank columns kept between letters' ink. It's at least 1, which is the default. |
 | `tuck N` | The most that a pair may be closed up by. `tuck 0` turns kerning off. |
+| `digits N` | One advance, from 1 to 1000, for each of 0 to 9, so that counters hold still. See "Spacing". |
 | `letters NAME…` | A strip of letters, with spaces between them. `<` follows the row that stands on the baseline. A name is a character, a code such as `U+00A0`, or `space`. |
 | `accents ANCHOR NAME…` | A strip of accents that go on that anchor. |
 | `compose NAME…` | Assembles these letters from the parts that Unicode gives them. |
@@ -75,6 +76,11 @@ compose ẹ, ệ is your ê with a dot below, and that ê needs a bottom anchor.
 A letter's advance is its width plus the gap. Each pair is then closed up as far as it can be while
 the gap is kept in every row, and between rows that are next to each other. It's closed up by at most
 half of either letter's advance, and a space isn't closed up at all.
+
+With `digits N`, each of the characters 0 to 9 that the font has gets an advance of N in place of its
+width plus the gap, and no pair with a digit on either side is closed up. A digit's picture still
+starts at the pen, so any spare room is on its right. `preview` measures a line to the right edge of
+its last letter, without that room.
 
 ## The font description
 It's JSON, with `line_height`, `ascent`, `descent` and a list of `glyphs` like this one:

@@ -61,6 +61,7 @@ pub fn compile(name: Str, source: Sheets) -> Font {
     tuck: source.settings.get(:tuck)?.value,
   }
 
+  digits = source.settings.get(:digits)
   composed = assembly.compose_all(source)
   var glyphs = Map<Char, Placed<Glyph>>()
   characters = composed.parts.letters.keys().sorted()
@@ -68,7 +69,8 @@ pub fn compile(name: Str, source: Sheets) -> Font {
     invariant every other: Char { glyphs.has(other) == characters[..at].has(other) }
 
     letter = composed.parts.letters[character]
-    glyphs[character] = Placed { value: Glyph(letter.value), place: letter.place }
+    fixed_advance = if character is '0'..='9' { digits?.value } else { none }
+    glyphs[character] = Placed { value: Glyph(letter.value, fixed_advance), place: letter.place }
   }
 
   prove every other: Char { glyphs.has(other) == composed.parts.letters.has(other) }

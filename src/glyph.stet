@@ -5,12 +5,14 @@ import ./drawing { Drawing, Point }
 pub data Span { first: Int, last: Int }
 
 // The box's left edge is x = 0, and its lowest row is y = `bottom`. `outline` has an entry for each
-// row of the box, from the bottom up, which is none if that row has no ink.
+// row of the box, from the bottom up, which is none if that row has no ink. A digit has a
+// `fixed_advance` if its font has the setting `digits`.
 pub type Glyph {
   pub readonly ink: List<Point>,
   pub readonly width: Size,
   pub readonly bottom: Int,
   pub readonly outline: List<Span?>,
+  pub readonly fixed_advance: Size?,
 }
   // All the ink is inside the box, and inside the outline.
   claim every p in @ink {
@@ -61,7 +63,7 @@ pub spec fn is_picture_of(rows: [Text], top: Int, letter: Glyph) -> Bool {
 
 // Trims the blank columns and rows from around a drawing. One with no ink, such as the space, keeps
 // the width that it was drawn with.
-pub fn Glyph.new(drawing: Drawing) -> Glyph {
+pub fn Glyph.new(drawing: Drawing, fixed_advance: Size? = none) -> Glyph {
   // The ink only moves sideways, and all of it by the same amount.
   claim result.ink.size == drawing.ink.size
   claim every i, p in drawing.ink.keys() {
@@ -71,7 +73,8 @@ pub fn Glyph.new(drawing: Drawing) -> Glyph {
   claim is_trimmed(result, drawing)
 
   drawn = drawing.ink.keys()
-  first = drawn.first() else return Glyph { ink: [], width: drawing.width, bottom: 0, outline: [] }
+  first = drawn.first()
+    else return Glyph { ink: [], width: drawing.width, bottom: 0, outline: [], fixed_advance }
 
   var left = first.x, right = first.x, bottom = first.y, top = first.y
   for at, p in drawn {
@@ -86,7 +89,7 @@ pub fn Glyph.new(drawing: Drawing) -> Glyph {
 
   ink = drawn.map(p => Point { x: p.x - left, y: p.y })
   outline = outline_of(ink, bottom, top - bottom + 1)
-  Glyph { ink, width: right - left + 1, bottom, outline }
+  Glyph { ink, width: right - left + 1, bottom, outline, fixed_advance }
 }
 
 fn outline_of(ink: [Point], bottom: Int, height: Size) -> List<Span?> {

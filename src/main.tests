@@ -1153,3 +1153,196 @@ test "a glyph for a tab or a line break is exported, though a preview doesn't dr
     expect run_command("preview f.sheet 'a\ta\na'").stdout == "a a\n#...# <\n\na\n# <\n\n"
   })
 }
+
+const counter_sheet = """
+  ascent 4
+  descent 0
+  letters 0   1 7   . T
+          ### # ### . ###
+          #.# # ..# . .#.
+          #.# # .#. . .#.
+          ### # .#. # .#. <
+
+  """
+
+test "with digits, a preview gives each digit one advance and closes up none" with scenarios {
+  picture = """
+    7.10
+    ###...#...###
+    ..#...#...#.#
+    .#....#...#.#
+    .#..#.#...### <
+
+    1.77
+    #.....###.###
+    #.......#...#
+    #......#...#.
+    #...#..#...#. <
+
+    T.1
+    ###..#
+    .#...#
+    .#...#
+    .#.#.# <
+
+
+    """
+
+  with_tool(() => {
+    write_file("f.sheet", counter_sheet + "digits 4")
+    expect run_command("preview f.sheet 7.10 1.77 T.1") == CommandResult { stdout: picture }
+  })
+}
+
+test "without digits, they're spaced like any other letter" with scenarios {
+  picture = """
+    7.10
+    ###..#.###
+    ..#..#.#.#
+    .#...#.#.#
+    .#.#.#.### <
+
+    1.77
+    #..###.###
+    #....#...#
+    #...#...#.
+    #.#.#...#. <
+
+
+    """
+
+  with_tool(() => {
+    write_file("f.sheet", counter_sheet)
+    expect run_command("preview f.sheet 7.10 1.77") == CommandResult { stdout: picture }
+  })
+}
+
+test "build and export follow digits, and other letters keep their pairs" with scenarios {
+  built = """
+    \{"line_height":4,"ascent":4,"descent":0,"glyphs":[
+    \{"char":".","code":46,"advance":2,"top":1,"rows":["#"],"kerning":\{"T":-1}},
+    \{"char":"0","code":48,"advance":5,"top":4,"rows":["###","#.#","#.#","###"],"kerning":\{}},
+    \{"char":"1","code":49,"advance":5,"top":4,"rows":["#","#","#","#"],"kerning":\{}},
+    \{"char":"7","code":55,"advance":5,"top":4,"rows":["###","..#",".#.",".#."],"kerning":\{}},
+    \{"char":"T","code":84,"advance":4,"top":4,"rows":["###",".#.",".#.",".#."],"kerning":\{".":-1}}
+    ]}
+
+    """
+
+  fnt = info("font", 4) + """
+    common lineHeight=4 base=4 scaleW=16 scaleH=16 pages=1 packed=0
+    page id=0 file="font_0.png"
+    chars count=5
+    char id=46 x=1 y=6 width=1 height=1 xoffset=0 yoffset=3 xadvance=2 page=0 chnl=15
+    char id=48 x=1 y=1 width=3 height=4 xoffset=0 yoffset=0 xadvance=5 page=0 chnl=15
+    char id=49 x=5 y=1 width=1 height=4 xoffset=0 yoffset=0 xadvance=5 page=0 chnl=15
+    char id=55 x=7 y=1 width=3 height=4 xoffset=0 yoffset=0 xadvance=5 page=0 chnl=15
+    char id=84 x=11 y=1 width=3 height=4 xoffset=0 yoffset=0 xadvance=4 page=0 chnl=15
+    kernings count=2
+    kerning first=46 second=84 amount=-1
+    kerning first=84 second=46 amount=-1
+
+    """
+
+  with_tool(() => {
+    write_file("f.sheet", counter_sheet + "digits 5")
+    expect run_command("build f.sheet") == CommandResult { stdout: built }
+    expect run_command("export f.sheet") == CommandResult { stdout: fnt }
+  })
+}
+
+test "a composed or blank digit is a digit, and a copy or another script's isn't" with scenarios {
+  letters = """
+    ascent 3
+    descent 0
+    gap 2
+    digits 6
+    letters O   1 U+0661 9
+            ### # #      ..
+            #.# # #      ..
+            ### # .      .. <
+    compose 0 = O
+    compose l = 1
+
+    """
+
+  fnt = info("font", 3) + """
+    common lineHeight=3 base=3 scaleW=16 scaleH=16 pages=1 packed=0
+    page id=0 file="font_0.png"
+    chars count=6
+    char id=48 x=1 y=1 width=3 height=3 xoffset=0 yoffset=0 xadvance=6 page=0 chnl=15
+    char id=49 x=5 y=1 width=1 height=3 xoffset=0 yoffset=0 xadvance=6 page=0 chnl=15
+    char id=57 x=0 y=0 width=0 height=0 xoffset=0 yoffset=0 xadvance=6 page=0 chnl=15
+    char id=79 x=1 y=1 width=3 height=3 xoffset=0 yoffset=0 xadvance=5 page=0 chnl=15
+    char id=108 x=5 y=1 width=1 height=3 xoffset=0 yoffset=0 xadvance=3 page=0 chnl=15
+    char id=1633 x=7 y=1 width=1 height=2 xoffset=0 yoffset=0 xadvance=3 page=0 chnl=15
+    kernings count=0
+
+    """
+
+  with_tool(() => {
+    write_file("f.sheet", letters)
+    expect run_command("export f.sheet") == CommandResult { stdout: fnt }
+  })
+}
+
+test "a line is drawn and broken without its last digit's spare room" with scenarios {
+  picture = """
+    11 1
+    #....#......#
+    #....#......#
+    #....#......#
+    #....#......# <
+
+    0 11
+    ###....#....#
+    #.#....#....#
+    #.#....#....#
+    ###....#....# <
+
+
+    """
+
+  with_tool(() => {
+    write_file("f/a.sheet", counter_sheet + "digits 5\nletters space\n. <")
+    write_file("f/b.sheet", "digits 5")
+    expect run_command("preview f --width 13 '11 1 0 11'") == CommandResult { stdout: picture }
+  })
+}
+
+test "a mistake in digits refuses the font" with scenarios {
+  with_tool(() => {
+    write_file("f/a.sheet", counter_sheet + "digits 4")
+    write_file("f/b.sheet", "digits 5")
+    expect run_command("build f") == refused("f/b.sheet:1: digits is already 4, at f/a.sheet:8")
+    write_file("f.sheet", counter_sheet + "digits 1001")
+    expect run_command("build f.sheet")
+      == refused("f.sheet:8: digits takes one number, from 1 to 1000")
+  })
+}
+
+test "the box for a missing digit is spaced like any other box" with scenarios {
+  lacking = each("5", "?")
+  picture = """
+    T{lacking}{lacking}1{lacking}
+    ###.................
+    .#..................
+    .#.###.###.......###
+    .#.#.#.#.#.......#.#
+    .#.#.#.#.#.......#.#
+    .#.#.#.#.#.......#.#
+    .#.###.###.#.....### <
+
+
+    """
+
+  with_tool(() => {
+    tall_t = "letters T\n###{"\n.#.".repeat(6)} <\n"
+    write_file("f.sheet", "ascent 7\ndescent 0\ndigits 6\nletters 1\n# <\n" + tall_t)
+    expect run_command("preview f.sheet '{picture.lines()[0]}'") == CommandResult {
+      exit_code: 1,
+      stdout: picture,
+      stderr: "f.sheet: the font lacks {lacking}\n",
+    }
+  })
+}

@@ -11,6 +11,7 @@ pub table Setting | least: Int {
   descent         | 0
   gap             | 1
   tuck            | 0
+  digits          | 1
 }
 
 fn Setting.parse(self, words: [Text]) -> Pixels? {

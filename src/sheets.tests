@@ -61,6 +61,12 @@ test "a setting is checked, and may be repeated but not changed" {
   expect problems_in("gap 2\ngap 2\ngap 3") == ["s:3: gap is already 2, at s:1"]
 }
 
+test "digits is checked like any other setting" {
+  expect problems_in(each("digits 0", "digits 1001", "digits", "digits x", "digits 4 5"))
+    == ["s:1: digits takes one number, from 1 to 1000"]
+  expect problems_in(each("digits 1", "digits 1000\ndigits 1000")).is_empty()
+}
+
 test "every faulty statement is reported" {
   expect problems_in("gap 1\nasent 5\n\nleters a\n# <\ntuck -1") == [
     `s:2: unknown statement "asent"`,

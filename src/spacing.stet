@@ -44,13 +44,16 @@ pub spec fn is_closest(spacing: Spacing, left: Glyph, right: Glyph, kerning: Int
 }
 
 // How far the pen moves past a letter, before kerning.
-pub fn Spacing.advance(self, letter: Glyph) -> Int { letter.width + @gap }
+pub fn Spacing.advance(self, letter: Glyph) -> Int {
+  letter.fixed_advance else (letter.width + @gap)
+}
 
 // A letter gives up at most half of its advance to each neighbor. Otherwise a narrow one could
 // slide so far under an overhang, as in "T.T", that the letters on either side of it met. A space
-// gives up nothing.
+// gives up nothing, and nor does a pair that has a fixed advance on either side.
 fn Spacing.max_tuck(self, left: Glyph, right: Glyph) -> Int {
   if left.ink.is_empty() or right.ink.is_empty() { return 0 }
+  if left.fixed_advance is not none or right.fixed_advance is not none { return 0 }
   half = min(@advance(left), @advance(right)) / 2
   min(half, @tuck else half)
 }
