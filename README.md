@@ -82,6 +82,10 @@ width plus the gap, and no pair with a digit on either side is closed up. A digi
 starts at the pen, so any spare room is on its right. `preview` measures a line to the right edge of
 its last letter, without that room.
 
+Letters still never touch. If N is so small that a digit would run into one of the font's letters,
+that's a mistake in the sheet, and its message gives the least N that would do. One more than the
+widest digit is always enough, and the widest digit plus the gap keeps the whole gap.
+
 ## The font description
 It's JSON, with `line_height`, `ascent`, `descent` and a list of `glyphs` like this one:
 

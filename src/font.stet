@@ -5,7 +5,7 @@ import ./labels
 import ./problem { Problem, Rejected, rejected }
 import ./recipes { Origin }
 import ./sheets { Placed, Setting, Sheets }
-import ./spacing { Gap, Pixels, Spacing }
+import ./spacing { Gap, Pixels, Spacing, least_advance }
 
 // A line has `ascent` rows above the baseline, and `descent` rows below it. `parts` and `origins`
 // are kept to tell which other letters could be composed, and from what.
@@ -74,6 +74,7 @@ pub fn compile(name: Str, source: Sheets) -> Font {
   }
 
   prove every other: Char { glyphs.has(other) == composed.parts.letters.has(other) }
+  if digits is some(setting) { refuse_crowded_digits(glyphs, setting) }
   Font {
     ascent,
     descent,
@@ -91,6 +92,25 @@ pub fn compile(name: Str, source: Sheets) -> Font {
 fn required(name: Str, source: Sheets, setting: Setting) -> Pixels {
   source.settings.get(setting)?.value
     else fail rejected(name, "no sheet gives the font's {setting.name}")
+}
+
+// Letters never touch, so `digits` has to keep each digit clear of any letter that could follow it.
+fn refuse_crowded_digits(glyphs: Map<Char, Placed<Glyph>>, digits: Placed<Pixels>) {
+  var least: Int = digits.value, tightest: (Char, Char)? = none
+  for character, letter in glyphs {
+    if letter.value.fixed_advance is none { continue }
+    for next, following in glyphs {
+      needed = least_advance(letter.value, following.value)
+      if needed > least {
+        least = needed
+        tightest = (character, next)
+      }
+    }
+  }
+
+  (digit, next) = tightest else return
+  clash = "{digit} would run into the {labels.show(next)} after it"
+  fail rejected(digits.place, "digits has to be at least {least}, or {clash}")
 }
 
 // The characters that don't fit in a line.

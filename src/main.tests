@@ -1346,3 +1346,47 @@ test "the box for a missing digit is spaced like any other box" with scenarios {
     }
   })
 }
+
+test "a font is refused if digits would make letters touch, and nothing is written" with scenarios {
+  command = each("build f.sheet -o font.json", "export f.sheet -o game", "preview f.sheet 1")
+  with_tool(() => {
+    write_file("font.json", "old")
+    write_file("f.sheet", counter_sheet + "digits {each(1..=3)}")
+    earlier = contents_of(".")
+    expect run_command(command)
+      == refused("f.sheet:8: digits has to be at least 4, or 0 would run into the . after it")
+    expect contents_of(".") == earlier
+  })
+}
+
+test "digits needn't leave the whole gap" with scenarios {
+  with_tool(() => {
+    write_file("f.sheet", sheet_of("1 a") + "gap 3\ndigits 2")
+    expect run_command("preview f.sheet 11a1") == CommandResult { stdout: "11a1\n#.#.#...# <\n\n" }
+  })
+}
+
+// Its 1 is wider than its advance.
+const slanted_sheet = """
+  ascent 4
+  descent 0
+  digits 3
+  letters 0  1    .
+          .. ...# .
+          .. ..#. .
+          .. .#.. .
+          ## #... # <
+
+  """
+
+test "a slanted digit may reach past its advance, until a letter is in its way" with scenarios {
+  with_tool(() => {
+    write_file("f.sheet", slanted_sheet)
+    expect run_command("preview f.sheet 11.")
+      == CommandResult { stdout: "11.\n...#..#\n..#..#.\n.#..#..\n#..#..# <\n\n" }
+
+    write_file("f.sheet", slanted_sheet + "letters '\n#\n.\n.\n. <")
+    expect run_command("build f.sheet")
+      == refused("f.sheet:3: digits has to be at least 5, or 1 would run into the ' after it")
+  })
+}

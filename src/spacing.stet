@@ -85,6 +85,18 @@ pub fn Spacing.kerning(self, left: Glyph, right: Glyph) -> Int {
   -tuck
 }
 
+// The smallest advance for `left` that keeps a blank column between its ink and that of `right`.
+pub fn least_advance(left: Glyph, right: Glyph) -> Int {
+  var least = 1
+  for row, entry in left.outline {
+    span = entry else continue
+    start = first_ink_near(right, left.bottom + row) else continue
+    least = max(least, span.last + 2 - start)
+  }
+
+  least
+}
+
 // The leftmost column that has ink in row y, or in the row above or below it.
 fn first_ink_near(letter: Glyph, y: Int) -> Int? {
   claim every q in letter.ink {
