@@ -54,7 +54,7 @@
   unless `digits` sets it.
 - Whether `digits` is too small goes by the shapes of the font's own letters, and not by widths. So a
   slanted digit may reach past its advance, and one with no ink may be any width. A preview's box
-  isn't one of those letters, so such a slanted digit can touch it.
+  isn't one of those letters, so it moves right if any of the font's digits could reach it.
 - `--out` can't lead to one of the font's sheets, or to any .sheet or .SHEET file, even by a link.
   Nor can any file that `export` would write.
 - A glyph with no ink takes no room on a page, so it's never too large for one. An export that's

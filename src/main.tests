@@ -1390,3 +1390,14 @@ test "a slanted digit may reach past its advance, until a letter is in its way" 
       == refused("f.sheet:3: digits has to be at least 5, or 1 would run into the ' after it")
   })
 }
+
+test "a box keeps clear of a slanted digit, and is in the same place after any digit"
+    with scenarios {
+  with_tool(() => {
+    write_file("f.sheet", slanted_sheet)
+    expect run_command("preview f.sheet '1?.'").stdout
+      == "1?.\n...#.###..\n..#..#.#..\n.#...#.#..\n#....###.# <\n\n"
+    expect run_command("preview f.sheet '0?.'").stdout
+      == "0?.\n.....###..\n.....#.#..\n.....#.#..\n##...###.# <\n\n"
+  })
+}

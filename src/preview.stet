@@ -3,6 +3,7 @@ import printf
 import ./drawing { Drawing, Point }
 import ./font { Font }
 import ./glyph { Glyph, has_ink }
+import ./spacing { least_advance }
 
 // With `blocks`, a character holds two rows of pixels, which makes them about square.
 pub type Style = dots | blocks
@@ -12,7 +13,7 @@ pub fn sentence(source: Font, text: Str, max_width: Int, style: Style) -> Text {
   characters = text.char_list()
   stand_in = empty_box(source.ascent)
   letters = characters.map(character => source.glyphs.get(character)?.value else stand_in)
-  starts = source.spacing.positions(letters)
+  starts = place(source, characters, letters, stand_in)
 
   var shown = ""
   for (from, to) in wrap(characters, letters, starts, max_width) {
@@ -36,6 +37,28 @@ fn empty_box(ascent: Int) -> Glyph {
   }
 
   Glyph(Drawing { ink, width: 3 })
+}
+
+// The column at which each letter starts. The font's digits are only known to keep clear of its own
+// letters, so a box moves right if any of them could reach it, and the rest of the line moves too.
+fn place(source: Font, characters: [Char], letters: [Glyph], stand_in: Glyph) -> List<Int> {
+  var reach = 0
+  for digit in "0123456789".chars {
+    letter = source.glyphs.get(digit) else continue
+    reach = max(reach, least_advance(letter.value, stand_in))
+  }
+
+  var starts = List<Int>(), shift = 0, earliest_box = 0
+  for at, start in source.spacing.positions(letters) {
+    if start + shift < earliest_box and not source.glyphs.has(characters[at]) {
+      shift = earliest_box - start
+    }
+
+    starts.push(start + shift)
+    if letters[at].fixed_advance is not none { earliest_box = start + shift + reach }
+  }
+
+  starts
 }
 
 // Returns each line's range. The space at a break is in neither line, and a word that's too wide
