@@ -1401,3 +1401,19 @@ test "a box keeps clear of a slanted digit, and is in the same place after any d
       == "0?.\n.....###..\n.....#.#..\n.....#.#..\n##...###.# <\n\n"
   })
 }
+
+test "a blank digit that's wider than its advance doesn't lengthen a line" with scenarios {
+  with_tool(() => {
+    write_file("f.sheet", sheet_of("1") + "digits 2\nletters 9 space\n........ . <")
+    expect run_command("preview f.sheet -w 7 '1 91'").stdout == "1 91\n#.....# <\n\n"
+    expect run_command("preview f.sheet -w 6 '1 91'").stdout == "1\n# <\n\n91\n..# <\n\n"
+    expect run_command("preview f.sheet 19").stdout == "19\n#......... <\n\n"
+  })
+}
+
+test "a digit that reaches past the line's last letter is drawn whole" with scenarios {
+  with_tool(() => {
+    write_file("f.sheet", "ascent 3\ndescent 0\ndigits 2\nletters 1 .\n....# .\n..... .\n#.... # <")
+    expect run_command("preview f.sheet 1.").stdout == "1.\n....#\n.....\n#.#.. <\n\n"
+  })
+}

@@ -62,13 +62,15 @@ fn place(source: Font, characters: [Char], letters: [Glyph], stand_in: Glyph) ->
 }
 
 // Returns each line's range. The space at a break is in neither line, and a word that's too wide
-// is left whole.
+// is left whole. A word is measured at its last letter, since an earlier digit may be wider than
+// its advance.
 fn wrap(characters: [Char], letters: [Glyph], starts: [Int], max_width: Int) -> List<(Int, Int)> {
   var lines = List<(Int, Int)>(), from = 0, last_break: Int? = none
   for at, character in characters {
     if character == ' ' {
       if at > from { last_break = at }
     } else if last_break is some(space)
+        and (at + 1 == characters.size or characters[at + 1] == ' ')
         and starts[at] + letters[at].width - starts[from] > max_width {
       lines.push((from, space))
       from = space + 1
@@ -94,13 +96,16 @@ fn line_ink(letters: [Glyph], starts: [Int]) -> List<Point> {
   ink
 }
 
-// The picture is as high as the line, and higher if that's needed to show a letter whole.
+// The picture is as high as the line and ends with its last letter, but it grows if that's needed
+// to show a letter whole.
 fn draw_line(source: Font, letters: [Glyph], starts: [Int], style: Style) -> Text {
   var top: Int = source.ascent, bottom = -source.descent, width = 0
   for at, letter in letters {
     top = max(top, letter.top())
     bottom = min(bottom, letter.bottom)
-    width = max(width, starts[at] - starts[0] + letter.width)
+    if at + 1 == letters.size or not letter.ink.is_empty() {
+      width = max(width, starts[at] - starts[0] + letter.width)
+    }
   }
 
   grid = glyph.paint(line_ink(letters, starts), width, top, top - bottom)
