@@ -647,6 +647,12 @@ GameFont is json.Json
 
 type LetterIndex = Int where 0 <= it < 5
 
+fn has_crowded_digits(result: CommandResult) -> Bool {
+  result.exit_code == 2
+    and result.stdout == ""
+    and result.stderr.contains("digits has to be at least")
+}
+
 test "a font of any widths, settings and stacks of accents agrees with a slow model" (
   design: Design,
   word: [LetterIndex; 6],
@@ -655,6 +661,11 @@ test "a font of any widths, settings and stacks of accents agrees with a slow mo
   with_tool(() => {
     write_file("s", expected.sheet)
     built = run_command("build s -o font.json")
+    if expected.is_refused() {
+      expect has_crowded_digits(built) and read_file("font.json") is none
+      return
+    }
+
     expect built.stderr.lines().map(line => "{line}").sorted() == expected.warnings.sorted()
     expect built.exit_code == if expected.warnings.is_empty() { 0 } else { 1 }
 
@@ -664,11 +675,11 @@ test "a font of any widths, settings and stacks of accents agrees with a slow mo
     expect game.glyphs.map(entry => entry.char) == model.names
     for at, letter in expected.letters {
       entry = game.glyphs[at]
-      expect entry.code == 97 + at and entry.advance == letter.width + expected.gap
+      expect entry.code == model.codes[at] and entry.advance == expected.advance(at)
       expect hashes(entry.rows, 0, entry.top).sorted() == letter.ink
       var kerning = Map<Text, Int>()
-      for next, following in expected.letters {
-        amount = expected.kerning(letter, following)
+      for next in 0..expected.letters.size {
+        amount = expected.kerning(at, next)
         if amount != 0 { kerning[model.names[next]] = amount }
       }
 
@@ -1118,6 +1129,11 @@ test "an engine draws any exported font as the preview and a slow model do" (
     write_file("s", expected.sheet)
     expect run_command("export s --size {least - 1}").exit_code == 2
     exported = run_command("export s -o game {size}")
+    if expected.is_refused() {
+      expect has_crowded_digits(exported) and not io.exists("game")
+      return
+    }
+
     fnt = read_file("game/font.fnt") else ""
     expect run_command("export s {size}") == CommandResult { ..exported, stdout: fnt }
 
@@ -1126,10 +1142,10 @@ test "an engine draws any exported font as the preview and a slow model do" (
     expect game.common["lineHeight"] == expected.ascent + expected.descent
     for at, letter in expected.letters {
       expect game.draw(model.names[at]) == letter.ink
-      expect game.chars[97 + at]["xadvance"] == letter.width + expected.gap
-      for next, following in expected.letters {
-        amount = expected.kerning(letter, following)
-        expect game.kernings.get((97 + at, 97 + next)) == if amount == 0 { none } else { amount }
+      expect game.chars[model.codes[at]]["xadvance"] == expected.advance(at)
+      for next, code in model.codes {
+        amount = expected.kerning(at, next)
+        expect game.kernings.get((model.codes[at], code)) == if amount == 0 { none } else { amount }
       }
     }
 
@@ -1415,5 +1431,36 @@ test "a digit that reaches past the line's last letter is drawn whole" with scen
   with_tool(() => {
     write_file("f.sheet", "ascent 3\ndescent 0\ndigits 2\nletters 1 .\n....# .\n..... .\n#.... # <")
     expect run_command("preview f.sheet 1.").stdout == "1.\n....#\n.....\n#.#.. <\n\n"
+  })
+}
+
+fn previewed(text: Str) -> List<(Int, Int)> {
+  picture = run_command("preview s '{text}'").stdout.lines()[1..].map(row => "{row}")
+  baseline = picture.find_where(row => row.ends_with("<")) else panic("no baseline")
+  hashes(picture, 0, baseline + 1)
+}
+
+// In the words, none stands for a digit that the font lacks.
+test "swapping one digit for another changes no pixel of a preview but its own" (
+  design: Design,
+  words: [[LetterIndex?; 3]; 2],
+) with scenarios {
+  expected = Model(Design { ..design, spare: design.spare else 1 })
+  if expected.is_refused() { return }
+  texts = words.map(word => word.map(index => index.map(at => model.names[at]) else "7").join(""))
+  with_tool(() => {
+    write_file("s", expected.sheet + "letters 1\n. <")
+    around = previewed(texts.join("1"))
+    var pens = Set<Int>()
+    for digit in 1..=3 {
+      screen = previewed(texts.join(model.names[digit]))
+      own = screen.filter(p => not around.has(p)).sorted()
+      expect screen.size == around.size + own.size
+      expect not own.any(p => around.any(q => (p.0 - q.0).abs() <= 1 and (p.1 - q.1).abs() <= 1))
+      expect own.map(p => (p.0 - own[0].0, p.1)) == expected.letters[digit].ink
+      if own.first() is some(leftmost) { pens.add(leftmost.0) }
+    }
+
+    expect pens.size <= 1
   })
 }

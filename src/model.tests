@@ -24,12 +24,17 @@ data AccentSketch { sketch: Sketch, side: Side, pin: (Column, Row) }
 
 type AccentName = first | second | third
 
-// The letters a, b and c are drawn. Then d is made from one of those, and e from any of the four.
+// How far `digits` is above the widest digit's width.
+type Spare = Int where -2 <= it <= 6
+
+// Three letters are drawn. Then a fourth is made from one of those, and a fifth from any of the
+// four.
 pub data Design {
   ascent: Small,
   descent: Small,
   extra_gap: Small?,
   tuck: Small?,
+  spare: Spare?,
   letters: [Sketch; 3],
   accents: [AccentSketch; 3],
   recipes: [(Small, [AccentName?; 4]); 2],  // A generated List would seldom be that long.
@@ -87,19 +92,24 @@ fn Shape.trimmed(self) -> Shape {
   Shape { ..self, ink: @ink.map(cell => (cell.0 - left, cell.1)).sorted(), width: right - left + 1 }
 }
 
-// `letters` has a to e. `warnings` is what should be printed in some order, if the sheet's name is
-// "s".
+// `letters` has one for each of `names`. `warnings` is what should be printed in some order, if the
+// sheet's name is "s".
 pub data Model {
   sheet: Text,
   ascent: Int,
   descent: Int,
   gap: Int,
   tuck: Int?,
+  digits: Int? = none,
   letters: List<Shape> = [],
   warnings: List<Text> = [],
 }
 
-pub const names: List<Text> = ["a", "b", "c", "d", "e"]
+// The first and the last have the codes on either side of the digits'.
+pub const names: List<Text> = ["/", "0", "5", "9", ":"]
+pub const codes: List<Int> = [47, 48, 53, 57, 58]
+
+pub fn is_digit(at: Int) -> Bool { 1 <= at <= 3 }
 
 pub fn Model.new(design: Design) -> Model {
   var letters = design.letters.map(sketch => sketch.shape(none))
@@ -124,7 +134,7 @@ pub fn Model.new(design: Design) -> Model {
     }
 
     letters.push(letter)
-    requests.insert(0, request)  // So e is asked for before d, which may be its base.
+    requests.insert(0, request)  // So the fifth is asked for before the fourth, its possible base.
   }
 
   var model = Model {
@@ -136,12 +146,18 @@ pub fn Model.new(design: Design) -> Model {
     letters: letters.map(letter => letter.trimmed()),
   }
 
+  if design.spare is some(spare) {
+    advance = max(1, (model.letters[1..4].map(digit => digit.width).max() else 0) + spare)
+    model.digits = advance
+    model.sheet.add("digits {advance}\n")
+  }
+
   model.warnings = model.tall_letters() + flaws
   model
 }
 
 fn Design.drawings(self) -> Text {
-  var text = "letters a b c\n"
+  var text = "letters {names[..3].join(" ")}\n"
   for y in reverse -2..4 {
     text.add(@letters.map(sketch => sketch.shape(none).row(y, none)).join(" "))
     text.add(if y == 0 { " <\n" } else { "\n" })
@@ -180,8 +196,23 @@ fn Model.tall_letters(self) -> List<Text> {
   warnings
 }
 
+pub fn Model.advance(self, at: Int) -> Int {
+  if is_digit(at) and @digits is some(advance) { advance } else { @letters[at].width + @gap }
+}
+
+// Whether a digit's ink would be beside, on or past that of a letter that follows it.
+pub fn Model.is_refused(self) -> Bool {
+  advance = @digits else return false
+  @letters[1..4].flat_map(digit => digit.ink).any(p => {
+    @letters.any(next => next.ink.any(q => (p.1 - q.1).abs() <= 1 and p.0 + 1 >= advance + q.0))
+  })
+}
+
 // Slides the right letter in a column at a time, and compares every pair of pixels.
-pub fn Model.kerning(self, left: Shape, right: Shape) -> Int {
+pub fn Model.kerning(self, first: Int, second: Int) -> Int {
+  if @digits is not none and (is_digit(first) or is_digit(second)) { return 0 }
+  left = @letters[first]
+  right = @letters[second]
   if left.ink.is_empty() or right.ink.is_empty() { return 0 }
   var moved = 0
   loop {

@@ -45,3 +45,15 @@ code=0
 
 "$PROGRAM" preview large.sheet --width 30 "$(head -n 2000 large.txt | tr '\n' ' ')" > picture
 [ "$(grep -c '<$' picture)" = 8000 ]
+
+# Each digit is 999 pixels wide, and is measured against every letter.
+awk 'BEGIN {
+  print "digits 1000\nletters 0"
+  for (x = 0; x < 999; x++) printf "#"
+  print " <"
+  for (digit = 1; digit <= 9; digit++) print "compose " digit " = 0"
+}' >> large.sheet
+"$PROGRAM" build large.sheet -o large.json
+[ "$(grep -c '"advance":1000,.*"kerning":{}' large.json)" = 10 ]
+"$PROGRAM" preview large.sheet 0123456789 > picture
+[ "$(awk '/<$/ { print length($1) }' picture)" = 9999 ]
