@@ -143,13 +143,16 @@ names no character. So `&nbsp;` isn't checked as U+00A0, and nor is an escaped â
 - It has the sheets' ascent and descent, and one entry for each letter that's drawn or composed.
 - An entry's `rows` and `top` give just that letter's pixels, at their height above the baseline.
   Its `advance` is the width of its ink plus the gap, or for a space its drawn width plus the gap.
+  With `digits N`, it's N for 0 to 9, and is unchanged for every other character.
 - Every pair is closed up as far as "Spacing" above allows, and no further. `kerning` has each pair
   that's closed up, and no other.
 - A game that draws as described above never makes two letters of a line touch, even diagonally,
   whether they're neighbors or not.
+- With `digits`, swapping any of the font's digits for others moves no character of that game's line.
+- The check on `digits` refuses a font just if a digit would run into one of its letters.
 
-The names of an entry's fields, and that `rows` has no blank row at the top or bottom, are only
-tested.
+The names of an entry's fields, that `rows` has no blank row at the top or bottom, and the N that a
+refusal suggests are only tested.
 
 **The atlas.** Proved:
 - No two pictures on a page touch, even diagonally, and none touches the edge. A page has the ink of
@@ -180,9 +183,11 @@ below the line. When `build`, `export` or `preview` does its job, it's proved to
 with the name and place of each, and to exit with 1 if there are any. The number of rows in a
 warning is only tested.
 
-**Previews.** It's proved that the letters' positions keep them apart, and that painting a line onto
-its grid loses no pixel. That the grid is large enough is checked on every call. That a preview paints
-the right letters at those positions, breaking lines and printing the grid are only tested.
+**Previews.** It's proved that the positions of letters and boxes keep them apart, that a line with
+no box is spaced as in a game, and that painting a line onto its grid loses no pixel. That the grid is
+large enough is checked on every call. That a preview paints the right letters at those positions,
+that a line with a box holds still when a digit is swapped, breaking lines and printing the grid are
+only tested.
 
 **Missing characters.** Proved:
 - The text of a plain file is all its lines, and that of a JSON file is all its strings but the

@@ -2,7 +2,7 @@
 import ./atlas { Atlas, Picture }
 import ./font { Font }
 import ./glyph { Glyph, has_ink }
-import ./spacing { is_closest }
+import ./spacing { advance_of, is_closest }
 
 // It's safe in a file's name, and between the .fnt's quotes.
 pub type Name = Text where is_name(it), "has to be ASCII letters, digits, hyphens and underscores"
@@ -41,7 +41,7 @@ spec fn draws(line: CharLine, page: [List<Bool>], base: Int, letter: Glyph) -> B
 }
 
 fn char_line(source: Font, packed: Atlas, character: Char, letter: Glyph) -> CharLine {
-  claim result.id == Int(character) and result.xadvance == letter.width + source.spacing.gap
+  claim result.id == Int(character) and result.xadvance == advance_of(source.spacing, letter)
   claim 0 <= result.page < packed.page_count
   claim draws(result, packed.pixels(result.page), source.ascent, letter)
 

@@ -2,7 +2,7 @@
 import json { Json }
 import ./font { Font }
 import ./glyph { Glyph, is_picture_of }
-import ./spacing { is_closest }
+import ./spacing { advance_of, is_closest }
 
 // `kerning` has the characters that sit closer than `advance` when they follow this one.
 pub data Entry {
@@ -27,7 +27,7 @@ pub spec fn describes(entry: Entry, source: Font, character: Char, letter: Glyph
   entry.char == "{character}"
     and entry.code == Int(character)
     and is_picture_of(entry.rows, entry.top, letter)
-    and entry.advance == letter.width + source.spacing.gap
+    and entry.advance == advance_of(source.spacing, letter)
     and (every next, following in source.glyphs {
       is_closest(source.spacing, letter, following.value, kerning_in(entry, next))
     })
@@ -143,5 +143,49 @@ spec fn hashes_touch(left: Entry, right: Entry, distance: Int) -> Bool {
         }
       }
     }
+  }
+}
+
+// Whether a game has put each character of `text` at its pen, as README.md says.
+pub spec fn is_laid_out(source: Font, text: [Char], entries: [Entry], pens: [Int]) -> Bool {
+  entries.size == text.size
+    and pens.size == text.size
+    and (every i, character in text {
+      source.glyphs.get(character) is some(letter)
+        and describes(entries[i], source, character, letter.value)
+    })
+    and (if text.size > 0 { pens[0] == 0 })
+    and every i in 1..text.size {
+      pens[i] == pens[i - 1] + entries[i - 1].advance + kerning_in(entries[i - 1], text[i])
+    }
+}
+
+// With `digits`, two lines that differ only in their digits have every character in the same place.
+pub proof fn counters_hold_still(
+  source: Font,
+  text: [Char],
+  entries: [Entry],
+  pens: [Int],
+  new_text: [Char],
+  new_entries: [Entry],
+  new_pens: [Int],
+) {
+  require source.digits is not none and new_text.size == text.size
+  require is_laid_out(source, text, entries, pens)
+  require is_laid_out(source, new_text, new_entries, new_pens)
+  require every i in 0..text.size {
+    new_text[i] == text[i] or ('0' <= text[i] <= '9' and '0' <= new_text[i] <= '9')
+  }
+
+  claim every i in 0..text.size { new_pens[i] == pens[i] }
+
+  prove every i in 0..text.size { new_entries[i].advance == entries[i].advance }
+  prove every i in 1..text.size {
+    kerning_in(new_entries[i - 1], new_text[i]) == kerning_in(entries[i - 1], text[i])
+  } by {
+    left = source.glyphs[text[i - 1]].value
+    right = source.glyphs[text[i]].value
+    prove is_closest(source.spacing, left, right, kerning_in(entries[i - 1], text[i]))
+    prove is_closest(source.spacing, left, right, kerning_in(new_entries[i - 1], new_text[i]))
   }
 }

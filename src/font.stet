@@ -5,19 +5,32 @@ import ./labels
 import ./problem { Problem, Rejected, rejected }
 import ./recipes { Origin }
 import ./sheets { Placed, Setting, Sheets }
-import ./spacing { Gap, Pixels, Spacing, least_advance }
+import ./spacing { Gap, Pixels, Spacing, least_advance, leaves_room }
 
 // A line has `ascent` rows above the baseline, and `descent` rows below it. `parts` and `origins`
 // are kept to tell which other letters could be composed, and from what.
-pub data Font {
-  ascent: Pixels,
-  descent: Pixels,
-  spacing: Spacing,
-  glyphs: Map<Char, Placed<Glyph>>,
-  parts: Parts,
-  origins: Map<Char, Origin>,
-  samples: List<Text>,
-  accent_warnings: List<Problem>,
+pub type Font {
+  pub readonly ascent: Pixels,
+  pub readonly descent: Pixels,
+  pub readonly spacing: Spacing,
+  pub readonly digits: Pixels?,
+  pub readonly glyphs: Map<Char, Placed<Glyph>>,
+  pub readonly parts: Parts,
+  pub readonly origins: Map<Char, Origin>,
+  pub readonly samples: List<Text>,
+  pub readonly accent_warnings: List<Problem>,
+}
+  // Just 0 to 9 have the advance that `digits` gives.
+  claim every character, letter in @glyphs {
+    letter.value.fixed_advance == if '0' <= character <= '9' { @digits } else { none }
+  }
+  claim has_room(@glyphs)
+
+// Whether no digit runs into a letter that follows it.
+spec fn has_room(glyphs: Map<Char, Placed<Glyph>>) -> Bool {
+  every _, letter in glyphs {
+    every _, following in glyphs { leaves_room(letter.value, following.value) }
+  }
 }
 
 // `name` stands for all the sheets, in a problem that has no line of its own.
@@ -29,6 +42,7 @@ pub fn compile(name: Str, source: Sheets) -> Font {
       and source.settings.get(:descent)?.value == result.descent
       and result.spacing.gap == (source.settings.get(:gap)?.value else 1)
       and result.spacing.tuck == source.settings.get(:tuck)?.value
+      and result.digits == source.settings.get(:digits)?.value
   }
 
   // It has a glyph for just the characters that are drawn or asked for.
@@ -79,6 +93,7 @@ pub fn compile(name: Str, source: Sheets) -> Font {
     ascent,
     descent,
     spacing,
+    digits: digits?.value,
     glyphs,
     parts: composed.parts,
     origins: Map.of(characters, character => {
@@ -96,10 +111,34 @@ fn required(name: Str, source: Sheets, setting: Setting) -> Pixels {
 
 // Letters never touch, so `digits` has to keep each digit clear of any letter that could follow it.
 fn refuse_crowded_digits(glyphs: Map<Char, Placed<Glyph>>, digits: Placed<Pixels>) {
+  proved require every _, letter in glyphs {
+    if letter.value.fixed_advance is some(fixed) { fixed == digits.value }
+  }
+
+  claim succeeds == has_room(glyphs)
+
   var least: Int = digits.value, tightest: (Char, Char)? = none
   for character, letter in glyphs {
+    invariant if tightest is none { least == digits.value } else { not has_room(glyphs) }
+    invariant every done, left in glyphs {
+      if tightest is none and not _rest.has(done) {
+        every _, right in glyphs { leaves_room(left.value, right.value) }
+      }
+    }
+
     if letter.value.fixed_advance is none { continue }
+    spec had_room = tightest is none
     for next, following in glyphs {
+      invariant if tightest is none {
+        had_room and least == digits.value
+      } else {
+        not has_room(glyphs)
+      }
+
+      invariant every done, right in glyphs {
+        if tightest is none and not _rest.has(done) { leaves_room(letter.value, right.value) }
+      }
+
       needed = least_advance(letter.value, following.value)
       if needed > least {
         least = needed

@@ -71,6 +71,7 @@ pub fn Glyph.new(drawing: Drawing, fixed_advance: Size? = none) -> Glyph {
   }
 
   claim is_trimmed(result, drawing)
+  claim result.fixed_advance == fixed_advance
 
   drawn = drawing.ink.keys()
   first = drawn.first()

@@ -28,10 +28,21 @@ pub spec fn touches(left: Glyph, right: Glyph, distance: Int) -> Bool {
   }
 }
 
+// The advance that README.md gives a letter.
+pub spec fn advance_of(spacing: Spacing, letter: Glyph) -> Int {
+  if letter.fixed_advance is some(fixed) { fixed } else { letter.width + spacing.gap }
+}
+
+// Whether a fixed advance, if `left` has one, keeps a blank column before `right`.
+pub spec fn leaves_room(left: Glyph, right: Glyph) -> Bool {
+  if left.fixed_advance is some(fixed) { is_clear(left, right, fixed, 1) }
+}
+
 // Whether README.md lets a pair be closed up by this many columns. It's written without the code's
 // helpers, so that a slip in one of them shows.
 pub spec fn may_close_up(spacing: Spacing, left: Glyph, right: Glyph, columns: Int) -> Bool {
   if columns <= 0 or left.ink.is_empty() or right.ink.is_empty() { return columns == 0 }
+  if left.fixed_advance is not none or right.fixed_advance is not none { return false }
   2 * columns <= min(left.width, right.width) + spacing.gap
     and (if spacing.tuck is some(most) { columns <= most })
     and is_clear(left, right, left.width + spacing.gap - columns, spacing.gap)
@@ -60,8 +71,8 @@ fn Spacing.max_tuck(self, left: Glyph, right: Glyph) -> Int {
 
 // What to add to `left`'s advance when `right` follows it. It's 0 or negative.
 pub fn Spacing.kerning(self, left: Glyph, right: Glyph) -> Int {
-  claim not touches(left, right, @advance(left) + result)
-  claim is_clear(left, right, @advance(left) + result, @gap)
+  claim if leaves_room(left, right) { not touches(left, right, @advance(left) + result) }
+  claim if left.fixed_advance is none { is_clear(left, right, @advance(left) + result, @gap) }
   claim -@max_tuck(left, right) <= result <= 0
 
   // One column closer would break the gap or the limit.
@@ -87,8 +98,17 @@ pub fn Spacing.kerning(self, left: Glyph, right: Glyph) -> Int {
 
 // The smallest advance for `left` that keeps a blank column between its ink and that of `right`.
 pub fn least_advance(left: Glyph, right: Glyph) -> Int {
-  var least = 1
+  claim is_clear(left, right, result, 1)
+  claim result == 0 or not is_clear(left, right, result - 1, 1)
+
+  var least = 0
   for row, entry in left.outline {
+    invariant every p in left.ink {
+      every q in right.ink {
+        if p.y < left.bottom + row and -1 <= p.y - q.y <= 1 { q.x + least - p.x > 1 }
+      }
+    }
+
     span = entry else continue
     start = first_ink_near(right, left.bottom + row) else continue
     least = max(least, span.last + 2 - start)
@@ -124,9 +144,23 @@ fn leftmost(a: Int?, b: Int?) -> Int? {
 pub fn Spacing.positions(self, letters: [Glyph]) -> List<Int> {
   claim result.size == letters.size
 
-  // No two letters touch, whether they're neighbors or not.
+  // No two letters touch, whether they're neighbors or not, unless a fixed advance is too small.
   claim every j in 0..letters.size {
-    every i in 0..j { not touches(letters[i], letters[j], result[j] - result[i]) }
+    every i in 0..j {
+      if leaves_room(letters[i], letters[j]) {
+        not touches(letters[i], letters[j], result[j] - result[i])
+      }
+    }
+  }
+
+  // They stay in order, so moving the end of a line to the right is safe too.
+  claim every j in 0..letters.size {
+    every i in 0..j {
+      result[i] <= result[j]
+        and if leaves_room(letters[i], letters[j]) {
+          is_clear(letters[i], letters[j], result[j] - result[i], 1)
+        }
+    }
   }
 
   // A game that follows the font description puts them in the same places.
@@ -152,8 +186,12 @@ pub fn Spacing.positions(self, letters: [Glyph]) -> List<Int> {
 // On any line whose pairs are closed up no further than they may be, no two letters touch.
 pub proof fn stay_apart(spacing: Spacing, letters: [Glyph], starts: [Int]) {
   require starts.size == letters.size
+  require every left in letters {
+    every right in letters { leaves_room(left, right) }
+  }
+
   require every i in 1..letters.size {
-    unkerned = starts[i - 1] + letters[i - 1].width + spacing.gap
+    unkerned = starts[i - 1] + advance_of(spacing, letters[i - 1])
     may_close_up(spacing, letters[i - 1], letters[i], unkerned - starts[i])
   }
 
@@ -164,7 +202,8 @@ pub proof fn stay_apart(spacing: Spacing, letters: [Glyph], starts: [Int]) {
   // Earlier letters end before the middle of the latest one.
   prove every j in 1..letters.size {
     every i in 0..j {
-      2 * (starts[i] + letters[i].width + spacing.gap - starts[j]) <= letters[j].width + spacing.gap
+      2 * (starts[i] + advance_of(spacing, letters[i]) - starts[j])
+        <= advance_of(spacing, letters[j])
     }
   }
 }
