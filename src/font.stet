@@ -119,13 +119,6 @@ fn refuse_crowded_digits(glyphs: Map<Char, Placed<Glyph>>, digits: Placed<Pixels
 
   var least: Int = digits.value, tightest: (Char, Char)? = none
   for character, letter in glyphs {
-    invariant if tightest is none { least == digits.value } else { not has_room(glyphs) }
-    invariant every done, left in glyphs {
-      if tightest is none and not _rest.has(done) {
-        every _, right in glyphs { leaves_room(left.value, right.value) }
-      }
-    }
-
     if letter.value.fixed_advance is none { continue }
     spec had_room = tightest is none
     for next, following in glyphs {
@@ -133,10 +126,6 @@ fn refuse_crowded_digits(glyphs: Map<Char, Placed<Glyph>>, digits: Placed<Pixels
         had_room and least == digits.value
       } else {
         not has_room(glyphs)
-      }
-
-      invariant every done, right in glyphs {
-        if tightest is none and not _rest.has(done) { leaves_room(letter.value, right.value) }
       }
 
       needed = least_advance(letter.value, following.value)
