@@ -132,6 +132,19 @@ pub proof fn drawn_letters_never_touch(source: Font, text: [Char], entries: [Ent
 
   letters = text.map(character => source.glyphs[character].value)
   spacing.stay_apart(source.spacing, letters, pens)
+
+  // An entry's hashes are its letter's pixels.
+  prove every j in 0..text.size {
+    every i in 0..j { not hashes_touch(entries[i], entries[j], pens[j] - pens[i]) }
+  } by {
+    hashes_are_ink(entries[i], entries[j], letters[i], letters[j], pens[j] - pens[i])
+  }
+}
+
+proof fn hashes_are_ink(left: Entry, right: Entry, first: Glyph, second: Glyph, distance: Int) {
+  require is_picture_of(left.rows, left.top, first) and is_picture_of(right.rows, right.top, second)
+
+  claim if hashes_touch(left, right, distance) { spacing.touches(first, second, distance) }
 }
 
 spec fn hashes_touch(left: Entry, right: Entry, distance: Int) -> Bool {
