@@ -139,7 +139,13 @@ names no character. So `&nbsp;` isn't checked as U+00A0, and nor is an escaped â
 .html file checked as â‚¬.
 
 ## What's proved, and what's tested
-**The font description.** Proved, from the drawings that were read to the bytes of the JSON:
+The proofs start from what was read. These jobs are only tested, and the rules below rely on them:
+- Loading the whole text of a sheet or a translation.
+- Finding a folder's sheets, and reading their settings, drawings, recipes and line numbers. It's
+  proved that no sheet that's found is skipped.
+- Spelling a character's name or code in a message.
+
+**The font description.** Proved, down to the bytes of the JSON:
 - It has the sheets' ascent and descent, and one entry for each letter that's drawn or composed.
 - An entry's `rows` and `top` give just that letter's pixels, at their height above the baseline.
   Its `advance` is the width of its ink plus the gap, or for a space its drawn width plus the gap.
@@ -149,7 +155,8 @@ names no character. So `&nbsp;` isn't checked as U+00A0, and nor is an escaped â
 - A game that draws as described above never makes two letters of a line touch, even diagonally,
   whether they're neighbors or not.
 - With `digits`, swapping any of the font's digits for others moves no character of that game's line.
-- The check on `digits` refuses a font just if a digit would run into one of its letters.
+- `digits N` is refused as too small if a digit would run into one of the font's letters, and
+  only then.
 
 The names of an entry's fields, that `rows` has no blank row at the top or bottom, and the N that a
 refusal suggests are only tested.
@@ -163,59 +170,62 @@ refusal suggests are only tested.
 - The pairs that are found for a letter are just those that can be closed up, each as far as
   "Spacing" allows.
 
-The order of packing, sharing spots, the default size, writing those numbers as the .fnt's text and
-encoding the PNGs are only tested. So is that a whole line matches the preview: a small engine loads
-random fonts from the exported files and draws from them. A script reads pages with Python's zlib.
+Writing every glyph and pair into the .fnt is only tested, as are the order of packing, sharing
+spots, the default size and encoding the PNGs. Matching the preview is only tested too: a small
+engine loads random fonts from the exported files and draws lines from them. A script reads pages
+with Python's zlib.
 
 **Accents.** Proved:
 - A composed letter has just the pixels of its base and its accents, however many are stacked. Each
   accent's pin is on its anchor, and its own anchors move with it.
 - A sheet's own recipe is the one that's followed, and a drawn letter is never replaced.
-- A recipe is refused only if its base, an accent or an anchor isn't there.
+- A recipe that's tried is refused only if its base, an accent or an anchor isn't there.
 - An accent that adds no pixel to the letter so far gets a warning, with its name, its letter and
   its place. When `build`, `export` or `preview` does its job, it prints that and exits with 1.
 
-Choosing Unicode's recipe and its base, finding overlaps, which of the two warnings an accent gets,
-that a sound accent gets none, and that a sound font is accepted as a whole are only tested.
+Only tested:
+- Choosing Unicode's recipe and its base.
+- Trying each recipe once its base is ready, and accepting a font that has no mistakes.
+- Finding overlaps, choosing between "overlaps other ink" and "adds no ink", and giving a sound accent
+  no warning.
 
 **Tall letters.** It's proved that the letters found to be too tall are just those with ink above or
 below the line. When `build`, `export` or `preview` does its job, it's proved to print a warning
-with the name and place of each, and to exit with 1 if there are any. The number of rows in a
-warning is only tested.
+with the name of each, and to exit with 1 if there are any. The warning's place is proved for a drawn
+letter, but only tested for a composed one. Its number of rows is only tested.
 
 **Previews.** It's proved that the positions of letters and boxes keep them apart, that a line with
-no box is spaced as in a game, and that painting a line onto its grid loses no pixel. That the grid is
-large enough is checked on every call. That a preview paints the right letters at those positions,
-that a line with a box holds still when a digit is swapped, breaking lines and printing the grid are
-only tested.
+no box is spaced as in a game, and that painting a line onto its grid loses no pixel. That the grid
+is large enough is checked on every call. The rest is only tested: painting the right letters at
+those positions, holding a line with a box still when a digit is swapped, breaking lines and
+printing the grid.
 
 **Missing characters.** Proved:
 - The text of a plain file is all its lines, and that of a JSON file is all its strings but the
   keys. JSON that has comments or trailing commas is only tested.
-- The text of a PO file is the strings of its `msgstr`s, apart from the header's. A line that can't
-  be read refuses the file, and nothing else does but a string before the first keyword. Telling a
+- The text of a PO file is the strings of its `msgstr`s, apart from the header's. The file is refused
+  if a line can't be read, and otherwise only if a string comes before the first keyword. Telling a
   comment from a string, and splitting one line into its keyword and its unescaped string, are only
   tested.
 - The characters found to be missing are just those in that text that have no glyph, apart from tabs
   and line breaks. Each gets a row with its count and the first place that it's used.
-- `missing` looks up the text of every file in the font, and exits with 0 only if nothing is missing.
+- `missing` checks every file's text against the font, and exits with 0 only if nothing is missing.
 
 Choosing a format by the file's name, reading .properties and .xml files, the path that names a JSON
 string, the advice, and laying out and printing the rows are only tested.
 
-**Files.** It's proved that a file is written only after the whole font has compiled, and that file
-has been found not to be one of its sheets. That other fonts' sheets are safe too is only tested. So
-is that the description reaches the file, and is whole there: a test kills a build, cuts its power
-and fails its disk, and checks that the description is the old one or the new one.
+**Files.** Proved:
+- A file is written only after the whole font has compiled, and that file has been found not to be
+  one of its sheets.
+- An export saves or removes only its .fnt and its pages. It removes the .fnt before it saves any
+  page, and saves the new .fnt only after every page.
 
-It's proved that an export saves or removes only its .fnt and its pages, that it removes the .fnt
-before it saves any page, and that it saves the new .fnt only after every page. That this holds up
-through a kill, a power cut, a failing disk or a second export at the same time is only tested. So
-is joining the folder and a file's name into the path that's checked for a sheet.
-
-**Reading sheets.** It's proved that the text of every sheet that's found is passed to the reader.
-Finding a folder's sheets, getting their drawings into the font, and the places of their mistakes
-are only tested.
+Only tested:
+- Other fonts' sheets are safe too. REVIEWS.md has a case where one isn't.
+- The path that an export checks for a sheet is the one that it writes.
+- A build or an export that does its job saves its files whole.
+- After a kill, a power cut or a failing disk, the description is the old one or the new one, and no
+  .fnt has the wrong pages. Nor does a .fnt get the wrong pages when two exports run at once.
 
 Generated tests run the real commands on random fonts, with any widths, settings and stacks of
 accents, and compare the description, the warnings and the preview with a slow model. Others read
