@@ -58,3 +58,70 @@ sentence's blank lines.
   and very long names as output. Four exports at once to a new folder, 20 times.
 - A font of 3,000 sheets, a million JSON strings, every Unicode character, and 40,000 warnings sent to
   a slow reader.
+
+## 2027-01-07, a second review, at 32d3900
+The code hasn't changed since the review above, so its two bugs are still open. Both are worse than
+the two here.
+
+### Bugs, worst first
+**3. A Hebrew letter with two marks ignores the more complete letter that the artist drew.**
+
+    printf 'ascent 2\ndescent 0\nletters U+05E9 U+FB49\nt. t...\n#m #..# <\n' > he.sheet
+    printf 'accents top U+05C1\n*\naccents middle U+05BC\n*\ncompose U+FB2C\n' >> he.sheet
+    tmp/main build he.sheet
+
+Unicode makes U+FB2C from U+FB49, a shin with a dagesh, and the dot U+05C1. README.md says that
+letters with several accents "start from the most complete letter in the font". So its rows should be
+`["#...","#..#"]`, the drawn U+FB49 with a dot. The program made it from the plain shin, U+05E9, as
+`["#.","##"]`, and exited with 0. A font with U+FB49 and no plain shin is refused for needing that
+letter, and `missing` gives the same advice.
+
+Few letters are affected. U+FB2C also ignores a drawn U+FB2A, and U+FB2D ignores U+FB2B and U+FB49.
+Nine musical notes do the same, such as U+1D160 with U+1D15F. So do 22 characters when the base is
+drawn at its duplicate code, such as U+1FB4 with ά at U+1F71, or U+01FA with Å at U+212B.
+
+**4. For a comment that isn't closed, `missing` says that comments aren't allowed.**
+
+    printf '{"a": "b"} /* note\n' > a.jsonc
+    tmp/main missing example/font a.jsonc
+
+It's right to exit with 2, but it should report a syntax error or an unfinished comment, since
+NOTES.md says that "JSON may have comments". It said "must be JSON, which doesn't allow comments, but
+has a '/' at byte 11", which tells a translator to take out comments that are fine. It says the same
+when `/` is typed for `//`.
+
+### For the owner to decide
+Each was tried, and could hurt a user, though no page clearly rules it out.
+- **A sheet that's cut short can lose its descenders, with no warning.** The first 32 lines of
+  example/font/latin.sheet build with exit code 0, and g and j have no tails. Nothing marks the end
+  of a strip, so the program can't tell. Should something?
+- **A .fnt that's reached by a link is left with the wrong page.** Export with `--name ui`, rename
+  ui.fnt to real.fnt, link ui.fnt to it, and export a smaller font. The link is replaced, as NOTES.md
+  says. But real.fnt still describes a ui_0.png of 128 pixels, and that's now a new page of 64. Does
+  rule 9 cover that file?
+- **Following the advice of `missing` can break a font that built.** Draw α and ᾳ with top anchors,
+  and the accents U+0313 and acute, and write `compose ᾄ`. For ἄ, `missing` says "compose ἄ". Then ᾄ
+  starts from ἄ, and the build fails for lack of the accent U+0345.
+- **More files pass `missing` with an escaped €,** beyond those in the review above: `&#8364;` in an
+  .xlf or a .resx file, which are XML, `\U20AC` in a .strings file, and `\u20ac` in JSON that's piped
+  to /dev/stdin.
+- **`missing` says to draw some characters that a player shouldn't see.** It lists U+FFFD for a JSON
+  string with half an emoji, `"\ud83d"`, and a dash that's only in an .arb file's `description`.
+- **A link that stays in the font's folder is refused, if it goes by `..`.** In a folder f, a link
+  from a.sheet to ../f/a.v2 is said to point outside. An absolute link to the same file works.
+
+### Tried, with no bug found
+- 1,500 random fonts without `digits`, against the program as it was before that setting, at 74008cb.
+  `build`, `export` and `preview` printed the same bytes and gave the same exit codes.
+- All 472 pairs in Unicode 14 of a character and an accented base that it could start from. The drawn
+  base was used in all but the 35 of bug 3.
+- SIGINT, SIGTERM, SIGHUP, SIGKILL and a limit on file size, partway through `build` and `export`. The
+  old description stayed, no .fnt had the wrong pages, and the next run removed the temporary file.
+- A sheet replaced while an export waited for its folder. A pipe, a looping link or a link to a folder
+  in the place of a .fnt or a page. Paths with `.`, `..` or a last slash, a sheet whose name isn't
+  UTF-8, and a full disk on standard output.
+- Letters and accents named `<`, `=` and `+`, a font with no letters, an accent on a space, no-break
+  spaces in samples, JSON strings that look like comments, and fuzzy and obsolete PO entries.
+- Settings of 1000 with glyphs of about 1,000 pixels a side, a chain of 10,000 recipes, a sample of a
+  million characters, and catalogs of 300,000 entries. Each took under a second. Exporting 3,000
+  sheets took 1 s with `--size 256`, and 33 s with a page for each letter.
