@@ -1,19 +1,14 @@
 # Notes
 
 ## Open questions
-- What should happen when `digits N` is so small that a digit would run into the next letter? The
-  ticket gives every digit an advance of N, but rule 1 outranks it. So that font is refused as a
-  mistake at its `digits` line, with the least N that would do. It could be widened with a warning
-  instead.
-- Should `digits N` have to leave the whole `gap` after a digit? Today one blank column is enough,
-  since the ticket puts N in place of the width plus the gap, and rule 1 needs no more.
+None.
 
 ## Rules that must always hold
 1. The ink of two letters on a line never touches, even diagonally.
 2. Each pair sits as close as its shapes and the font's settings allow. With `digits`, a pair that
    has a digit isn't closed up at all.
 3. An assembled letter has every pixel of its base and of its accents, and no others. An accent that
-   can't be seen is always reported.
+   can't be seen as it's put on is always reported, though a later one may cover it.
 4. A letter that goes above or below the line is reported, and is never clipped.
 5. Every character that a translation uses and the font lacks is listed, and no other, whether it's
    written plainly or by one of the escapes in README.md.
@@ -22,9 +17,11 @@
 7. An engine that draws a line from an exported .fnt and its pages shows exactly the pixels that
    `preview` shows, if the font has its characters and the line has no tab or line break.
 8. No two pictures on a page touch, even diagonally, and none touches the edge.
-9. An export never harms a sheet, or leaves a .fnt with the wrong pages.
+9. An export never leaves its .fnt with the wrong pages. A .fnt under another name isn't covered.
 10. With `digits`, swapping one of the font's digits for another moves no other character of an
     unbroken line.
+11. No build or export harms a sheet, through any number of links.
+12. Unicode's recipe starts from the most complete letter in the font, and keeps every pixel of it.
 
 ## Other rules
 - The font description is one JSON file. The only other format is the BMFont that `export` writes.
@@ -38,6 +35,7 @@
 - An accent that overlaps other ink is reported, unless it goes on the middle anchor. One that
   doesn't get that warning, and adds no pixel to the letter as assembled so far, is reported as
   adding no ink. Either way the letter is still written, and the warning is at its `compose`.
+- Nothing marks the end of a strip, so a sheet that's cut short below a baseline still builds.
 - A letter that can't be composed is a mistake in the sheet, so nothing is written.
 - A character or an accent can be defined only once. A setting may be repeated with the same value,
   and is at most 1000.
@@ -49,9 +47,12 @@
   then any other. A tie after that goes by Unicode's order of accents, which puts ẹ before ê. The
   advice from `missing` follows the same choice.
 - The chosen base needs the anchor, and an anchor takes one accent. No other base is tried, even if
-  the chosen one lacks the anchor or can't be composed.
+  the chosen one lacks the anchor or can't be composed. So adding a letter, even on the advice of
+  `missing`, can change another's base and get the font refused.
 - A letter with no ink keeps the width that it was drawn with, and its advance includes the gap,
   unless `digits` sets it.
+- A `digits` that's too small is refused, and isn't widened. One blank column after a digit is
+  enough, whatever the gap.
 - Whether `digits` is too small goes by the shapes of the font's own letters, and not by widths. So a
   slanted digit may reach past its advance, and one with no ink may be any width. A preview's box
   isn't one of those letters, so it moves right if any of the font's digits could reach it.
@@ -81,6 +82,7 @@
   allows it: a comment after a string, two strings on a line, or a keyword on a line by itself. So
   are octal and hex escapes.
 - `missing` prints no list if any of its files can't be read.
+- Each run of spaces in a `sample` counts as one, and a preview drops a sentence's blank lines.
 - A preview draws a box for a missing character and a space for a tab. It grows to show a tall letter
   whole, and never breaks a word. A break drops one space, and any others may run past the width.
   So may a digit that reaches past the line's last letter, and it's drawn whole.

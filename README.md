@@ -119,7 +119,8 @@ with a blank pixel between them and around the page's edge. Earlier gaps aren't 
 Nothing is created or changed if a glyph is too large for a page, a sheet has a mistake, or a file
 that would be written leads to a sheet. Exporting again replaces the .fnt and its pages, and leaves
 all other files alone, even spare pages from a larger export. If it fails or is killed partway, the
-.fnt may be gone, but it's never left with the wrong pages. Export again to get it back.
+.fnt may be gone, but it's never left with the wrong pages. Export again to get it back. That
+doesn't cover a .fnt under another name that uses the same pages.
 
 ## Translations
 For each character that the font lacks, `missing` says where it's first used and whether it can be
