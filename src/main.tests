@@ -179,6 +179,17 @@ test "the description doesn't replace another font's sheet through a link" with 
   })
 }
 
+test "nor does it replace a sheet that's a link itself" with scenarios {
+  with_tool(() => {
+    write_file("other/latin.v2", sheet)
+    file_details.make_symlink("latin.v2", "other/latin.sheet")
+    file_details.make_symlink("other/latin.sheet", "font.json")
+    result = run_command("build font -o font.json")
+    expect read_file("other/latin.v2") == sheet
+    expect result == refused("font.json: --out can't be a sheet")
+  })
+}
+
 // The font that's built is in a.txt. On some disks, a.SHEET is another name for a.sheet.
 table Target  | path: Str      | is_sheet: Bool {
   own_sheet   | "a.txt"        | true
