@@ -223,6 +223,35 @@ test "however --out leads to a file, it's written unless it's a sheet" with scen
   })
 }
 
+// Makes each name in the folder a link to the next.
+fn make_chain(folder: Str, names: [Text]) {
+  for at in 1..names.size {
+    path = system.any_path("{folder}/{names[at - 1]}")
+    io.remove(path)
+    file_details.make_symlink(system.any_path(names[at]), path)
+  }
+}
+
+test "a build is refused wherever a sheet is in a chain of links, and only then" with scenarios {
+  var names = List.filled_by(each(1..=5), at => "name{at}")
+  ending = each(".sheet", ".SHEET", ".sheet.json")
+  names[each(0..names.size)] += ending
+  is_sheet = ending != ".sheet.json"
+  earlier: Text = if is_sheet { sheet } else { each("old", "", described.replace("T", "Y")) }
+  with_tool(() => {
+    end = "other/{names[names.size - 1]}"
+    write_file(end, earlier)
+    make_chain("other", names)
+    result = run_command("build font -o other/{names[0]}")
+    if is_sheet {
+      expect read_file(end) == earlier
+      expect result == refused("other/{names[0]}: --out can't be a sheet")
+    } else {
+      expect read_file(end) == described and result == CommandResult {}
+    }
+  })
+}
+
 test "whatever fails, the description is the old one or the new one" with scenarios {
   with_tool(() => {
     write_file("font.json", "old")
@@ -1028,6 +1057,27 @@ test "an export is refused if any of its files leads to a sheet" with scenarios 
     earlier = contents_of("game")
     expect export_two_pages() == refused("game/{file}: an exported file can't be a sheet")
     expect contents_of("game") == earlier
+  })
+}
+
+test "an export is refused wherever a sheet is in a chain of links, and only then" with scenarios {
+  file = each(exported_files)
+  var names = List.filled_by(each(1..=4), at => "name{at}")
+  ending = each(".sheet", ".SHEET", ".sheet.png")
+  names[each(0..names.size)] += ending
+  with_export(() => {
+    exported = contents_of("game")[file]
+    write_file("game/{names[names.size - 1]}", sheet)
+    make_chain("game", [file] + names)
+    var expected = contents_of("game")
+    if ending == ".sheet.png" {
+      expected[file] = exported
+      expect export_two_pages() == CommandResult {}
+    } else {
+      expect export_two_pages() == refused("game/{file}: an exported file can't be a sheet")
+    }
+
+    expect contents_of("game") == expected
   })
 }
 
