@@ -1,7 +1,11 @@
 # Notes
 
 ## Open questions
-None.
+- May the program read any link, to see every name in a chain from `--out`? Its limits show it only
+  the first link's target and the chain's end, and it's to reach no more files. So where names may be
+  hidden, it's refused if the file at the end has a sheet's statement or comment. That keeps rule 11,
+  but refuses such a file though no hidden name ends in .sheet, and misses a hidden .sheet name that
+  leads to any other file, or to none. Being exact would take `may read anything`.
 
 ## Rules that must always hold
 1. The ink of two letters on a line never touches, even diagonally.
@@ -56,8 +60,8 @@ None.
 - Whether `digits` is too small goes by the shapes of the font's own letters, and not by widths. So a
   slanted digit may reach past its advance, and one with no ink may be any width. A preview's box
   isn't one of those letters, so it moves right if any of the font's digits could reach it.
-- `--out` can't lead to one of the font's sheets, or to any .sheet or .SHEET file, even by a link.
-  Nor can any file that `export` would write.
+- `--out` can't lead to one of the font's sheets, or by way of any name that ends in .sheet, in any
+  case. Nor can any file that `export` would write, whose refusal calls it "an exported file".
 - A glyph with no ink takes no room on a page, so it's never too large for one. An export that's
   refused for a large glyph reports just those glyphs, in order of code, and no warnings.
 - A page's blank pixels are transparent black.

@@ -122,6 +122,12 @@ all other files alone, even spare pages from a larger export. If it fails or is 
 .fnt may be gone, but it's never left with the wrong pages. Export again to get it back. That
 doesn't cover a .fnt under another name that uses the same pages.
 
+## Links
+`build -o` follows a link, and `export` replaces one. Either is refused, and changes nothing, if the
+link leads to one of the font's sheets, or if a name in its chain of links ends in .sheet, in any
+case. `build` can read only the first link of a chain, and where it ends. If there may be others
+between them, it's also refused when the file at the end has a sheet's statement or comment.
+
 ## Translations
 For each character that the font lacks, `missing` says where it's first used and whether it can be
 composed from what's already drawn. A file's ending, in any case, says how it's read.
@@ -222,7 +228,7 @@ string, the advice, and laying out and printing the rows are only tested.
   page, and saves the new .fnt only after every page.
 
 Only tested:
-- Other fonts' sheets are safe too. REVIEWS.md has a case where one isn't.
+- Other fonts' sheets are safe too, through any chain of links.
 - The path that an export checks for a sheet is the one that it writes.
 - A build or an export that does its job saves its files whole.
 - After a kill, a power cut or a failing disk, the description is the old one or the new one, and no

@@ -16,6 +16,17 @@ pub fn read_text(path: Path) -> Text {
   fail rejected("{path}", "this isn't UTF-8 text")
 }
 
+// Whether the file has any line of a sheet, even if it has mistakes or isn't UTF-8.
+pub fn holds_sheet(path: Path) -> Bool {
+  if io.stat(path)?.kind != :file { return false }
+  var has_line = false
+  io.reader(path).each_line(line => {
+    if sheets.is_statement_or_comment(line.utf8_lossy()) { has_line = true }
+  })
+
+  has_line
+}
+
 fn is_folder(path: Path) -> Bool { io.stat(path)?.kind == :folder }
 
 // A font is one sheet, or a folder of them.

@@ -1,6 +1,5 @@
 // The command line. Each command returns whether all was well, or fails if it couldn't do its job.
 import cli
-import file_details
 import io
 import system
 import ./atlas { Atlas }
@@ -10,6 +9,7 @@ import ./description
 import ./font { Font }
 import ./inputs
 import ./labels
+import ./links { Chain }
 import ./png
 import ./preview
 import ./problem { Problem, Rejected, rejected }
@@ -57,7 +57,7 @@ claim never uses files except [files.read, io.save_or_print, save_atlas]
 
 claim before io.save_or_print(out, _) {
   any inputs.read_font(font_path) returned _ {
-    if out is some(path) { refuse_to_overwrite_sheets(font_path, path, _) returned _ }
+    if out is some(path) { refuse_to_overwrite_sheets(font_path, path, _, _) returned _ }
   }
 }
 
@@ -99,7 +99,10 @@ fn build(font_path: Path, out: Path?) -> Bool {
     }
   }
 
-  if out is some(path) { refuse_to_overwrite_sheets(font_path, path, "--out") }
+  if out is some(path) {
+    refuse_to_overwrite_sheets(font_path, path, links.from_argument(path), "--out")
+  }
+
   font = inputs.read_font(font_path)
   warnings = font.warnings()
   report(warnings)
@@ -139,13 +142,13 @@ fn export_path(folder: Path, name: Str) -> Path {
 
 fn check_export_file(font_path: Path, folder: Path, name: Str) {
   claim if succeeds {
-    any refuse_to_overwrite_sheets(from, checked, _) returned _ {
+    any refuse_to_overwrite_sheets(from, checked, _, _) returned _ {
       from == font_path and checked == export_path(folder, name)
     }
   }
 
   path = export_path(folder, name)
-  refuse_to_overwrite_sheets(font_path, path, "an exported file")
+  refuse_to_overwrite_sheets(font_path, path, links.from_entry(folder, name), "an exported file")
   if io.stat(path)?.kind == :folder { fail io.error(path, :is_folder) }
 }
 
@@ -213,19 +216,8 @@ spec fn is_other_file(sheet: Path, out: Path) -> Bool {
   any io.is_same_file(a, b) returned is_same { a == sheet and b == out and not is_same }
 }
 
-// The file that a save would replace. Resolving a link is denied where a save wouldn't follow it to
-// a file, as with a link to standard output.
-fn destination(out: Path) -> Path {
-  file_details.resolve_link(out) catch io.Error { reason: :denied, .. } { out }
-}
-
-fn has_sheet_name(path: Path) -> Bool {
-  name: Text = "{path}"
-  inputs.is_sheet_name(name)
-}
-
-// `subject` is what the refusal calls the file.
-fn refuse_to_overwrite_sheets(font_path: Path, out: Path, subject: Str) {
+// `chain` is the one that starts at `out`, and `subject` is what the refusal calls the file.
+fn refuse_to_overwrite_sheets(font_path: Path, out: Path, chain: Chain, subject: Str) {
   claim if succeeds {
     any inputs.sheet_paths(from) returned listed {
       from == font_path and every path in listed { is_other_file(path, out) }
@@ -233,7 +225,10 @@ fn refuse_to_overwrite_sheets(font_path: Path, out: Path, subject: Str) {
   }
 
   refusal = rejected("{out}", "{subject} can't be a sheet")
-  if has_sheet_name(out) or has_sheet_name(destination(out)) { fail refusal }
+  if chain.names.any(name => inputs.is_sheet_name(name)) { fail refusal }
+
+  // A name that couldn't be read may be a sheet's, so go by what the file holds.
+  if not chain.is_whole and inputs.holds_sheet(out) { fail refusal }
   sheets = inputs.sheet_paths(font_path)
   for at, sheet in sheets {
     invariant every earlier in sheets[..at] { is_other_file(earlier, out) }

@@ -214,7 +214,9 @@ test "however --out leads to a file, it's written unless it's a sheet" with scen
 
     earlier = read_file(target.path)
     result = run_command("build a.txt -o {out}")
-    if target.is_sheet {
+
+    // A second link can't be read, so it might lead on through a sheet's name.
+    if target.is_sheet or (is_there and links == 2) {
       expect read_file(target.path) == earlier
       expect result == refused("{out}: --out can't be a sheet")
     } else {
@@ -249,6 +251,19 @@ test "a build is refused wherever a sheet is in a chain of links, and only then"
     } else {
       expect read_file(end) == described and result == CommandResult {}
     }
+  })
+}
+
+test "behind links that can't be read, even a part of a sheet or a damaged one is safe"
+    with scenarios {
+  line = each("letters x\n# <", "\u{feff}gap 2", "ascnt 4\r\n  compose é", "// To be drawn.")
+  contents = concat([line, "\n", each([u8('#')], [u8(0xe9)])])
+  with_tool(() => {
+    write_file("other/v2", contents)
+    make_chain("other", ["font.json", "current", "latin.sheet", "v2"])
+    expect run_command("build font -o other/font.json")
+      == refused("other/font.json: --out can't be a sheet")
+    expect read_file_bytes("other/v2") == contents
   })
 }
 

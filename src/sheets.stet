@@ -32,6 +32,10 @@ fn Keyword.parse(word: Str) -> Keyword? {
   }
 }
 
+pub fn is_statement_or_comment(line: Str) -> Bool {
+  line.words().first() is some(word) and (word.starts_with("//") or Keyword.parse(word) is not none)
+}
+
 // A value, and where in the sheets it was given.
 pub data Placed<T> { value: T, place: Text }
 
