@@ -35,3 +35,12 @@ for out in one two three; do
   echo >> other/font.json
   next=$out
 done
+
+# A link that leaves its folder gets one line, and nothing is changed.
+mkdir g game
+ln -s ../font/latin.sheet g/latin.sheet
+refuses "g/latin.sheet: this link leaves its folder" build g
+ln -s ../elsewhere.png game/font_0.png
+refuses "game/font_0.png: this link leaves its folder" export font -o game
+[ "$(ls -A game)" = font_0.png ]
+[ ! -e elsewhere.png ]
