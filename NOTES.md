@@ -6,6 +6,8 @@
   hidden, it's refused if the file at the end has a sheet's statement or comment. That keeps rule 11,
   but refuses such a file though no hidden name ends in .sheet, and misses a hidden .sheet name that
   leads to any other file, or to none. Being exact would take `may read anything`.
+- Should an export still accept a link to ../x, where x is a link back into the folder? It's refused
+  as leaving. Only following it tells it from ../elsewhere.png, which has to get just one line.
 
 ## Rules that must always hold
 1. The ink of two letters on a line never touches, even diagonally.
@@ -45,7 +47,7 @@
   and is at most 1000.
 - The order of sheets and statements matters only to the order of samples and messages. A folder's
   sheets are read by name, whatever the case of their ending, and its hidden files and subfolders
-  are left out. A link to a sheet outside the folder is refused.
+  are left out.
 - Unicode's recipe starts from the most complete letter in the font, so ớ is made from ơ if there is
   one. Among equally complete bases, a drawn one comes first, then one with the sheet's own recipe,
   then any other. A tie after that goes by Unicode's order of accents, which puts ẹ before ê. The
@@ -69,7 +71,7 @@
 - The .fnt is a new file each time, with the usual permissions.
 - A link in the place of a .fnt or a page is replaced, and what it led to is left alone. The export
   is refused if there's a folder in that place, or a link that leaves FOLDER, since that can't be
-  checked for a sheet.
+  checked for a sheet. One that leaves by `..` may come back, but only by the folder's real name.
 - Sheets and translations have to be UTF-8, with or without a byte-order mark.
 - Lines end with LF or CR LF. A sheet or a PO file is refused if one ends with CR alone. In a plain
   file, a CR alone needs no glyph, and doesn't count in line numbers.

@@ -128,6 +128,11 @@ link leads to one of the font's sheets, or if a name in its chain of links ends 
 case. `build` can read only the first link of a chain, and where it ends. If there may be others
 between them, it's also refused when the file at the end has a sheet's statement or comment.
 
+A link in a font's folder, or in the place of a .fnt or a page, has to stay in that folder. Otherwise
+it's refused, as in `g/latin.sheet: this link leaves its folder`. A sheet's link that leaves by `..`
+and comes back gets the same refusal. If only following a link shows that it leaves, as with some
+absolute ones, a paragraph about package.stet comes before that line. You can ignore it.
+
 ## Translations
 For each character that the font lacks, `missing` says where it's first used and whether it can be
 composed from what's already drawn. A file's ending, in any case, says how it's read.

@@ -1,6 +1,7 @@
 // Reads the files that the command line names.
 import io
 import ./font { Font }
+import ./links
 import ./problem { rejected }
 import ./sheets { Sheets }
 
@@ -27,16 +28,13 @@ pub fn holds_sheet(path: Path) -> Bool {
   has_line
 }
 
-fn is_folder(path: Path) -> Bool { io.stat(path)?.kind == :folder }
-
 // A font is one sheet, or a folder of them.
 pub fn sheet_paths(path: Path) -> List<Path> {
-  if not is_folder(path) { return [path] }
+  if not links.leads_to_folder(path) { return [path] }
   var paths = List<Path>()
   for name in io.list_names(path) {
     if not is_sheet_name(name) or name.starts_with(".") { continue }
-    entry: Path = "{path}/{name}"
-    if not is_folder(entry) { paths.push(entry) }
+    if not links.is_subfolder(path, name) { paths.push("{path}/{name}") }
   }
 
   if paths.is_empty() {

@@ -148,8 +148,10 @@ fn check_export_file(font_path: Path, folder: Path, name: Str) {
   }
 
   path = export_path(folder, name)
-  refuse_to_overwrite_sheets(font_path, path, links.from_entry(folder, name), "an exported file")
-  if io.stat(path)?.kind == :folder { fail io.error(path, :is_folder) }
+  chain = links.from_entry(folder, name)
+  is_folder = links.leads_to_folder(path)
+  refuse_to_overwrite_sheets(font_path, path, chain, "an exported file")
+  if is_folder { fail io.error(path, :is_folder) }
 }
 
 spec fn is_page_file(file: Str, packed: Atlas, name: bmfont.Name) -> Bool {

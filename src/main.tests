@@ -1118,6 +1118,16 @@ test "so is a folder that has one" with scenarios {
   })
 }
 
+test "links that form a loop are refused" with scenarios {
+  with_export(() => {
+    make_chain("game", ["font_0.png", "round", "font_0.png"])
+    expect export_two_pages() == refused("game/font_0.png: the path or the operation is invalid")
+    make_chain("font", ["b.sheet", "round", "b.sheet"])
+    expect run_command("build font")
+      == refused("font/b.sheet: the path or the operation is invalid")
+  })
+}
+
 test "any other link is replaced, even one to another of the export's files" with scenarios {
   (file, target) = (each(exported_files), each(exported_files + ["notes.txt", "gone"]))
   if file == target { return }

@@ -109,6 +109,12 @@ done
 
 # An absolute link may reach the folder by another name.
 page_link "$here/game-alias/v2" works
+ln -s v2 game/bold.sheet
+ln -sfn "$here/game-alias/current" game/font_0.png
+for sheet in bold.sheet new.sheet; do
+  ln -sfn "$sheet" game/current
+  refuses "game/font_0.png: an exported file can't be a sheet" export font -o game
+done
 ln -sfn "$here/g-alias/v2" g/latin.sheet
 "$PROGRAM" build g-alias > printed
 sheet_link "$here/other/latin.v2" leaves
