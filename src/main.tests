@@ -495,6 +495,31 @@ test "missing lists what each translation lacks, and how to add it" with scenari
   })
 }
 
+test "missing advises NFC for the separate accents of kana and Arabic, but not for any mark"
+    with scenarios {
+  listing = """
+    a.txt: 5 characters are missing
+      U+0653    1 use  line 3  a separate accent: save the text as NFC
+      U+0654    1 use  line 3  a separate accent: save the text as NFC
+      U+0655    1 use  line 3  a separate accent: save the text as NFC
+      U+3099    1 use  line 1  a separate accent: save the text as NFC
+      U+309A    1 use  line 2  a separate accent: save the text as NFC
+    b.txt: 3 characters are missing
+      U+0301    1 use  line 1  a separate accent: save the text as NFC
+      U+05BC    1 use  line 2  draw it
+      U+0E34    1 use  line 3  draw it
+
+    """
+
+  with_tool(() => {
+    write_file("f.sheet", sheet_of("か が は U+0627 U+0E01 U+05E9"))
+    write_file("a.txt", "か\u{3099}\nは\u{309a}\n\u{627}\u{653}\u{627}\u{654}\u{627}\u{655}\n")
+    write_file("b.txt", "か\u{301}\n\u{5e9}\u{5bc}\n\u{e01}\u{e34}\n")
+    expect run_command("missing f.sheet a.txt b.txt")
+      == CommandResult { exit_code: 1, stdout: listing }
+  })
+}
+
 test "missing reads JSON and PO files" with scenarios {
   with_tool(() => {
     write_file("de.json", `{"menu": ["T\n\u00df"]}`)
