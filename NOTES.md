@@ -78,7 +78,7 @@
 - Translations and sentences aren't normalized, since a game may not do that. So an e that's followed
   by a combining accent needs a glyph for that accent. Invisible characters are listed too.
 - Every glyph moves the pen, so a separate accent doesn't sit on the letter before it. `missing`
-  advises NFC for one, even where that has no such letter.
+  advises NFC for those that README.md lists, even where that has no such letter.
 - JSON may have comments and repeated keys, and may nest 100 deep.
 - In a .properties or .xml file, an escape names no character if it's half of a surrogate pair or is
   above U+10FFFF. Only .properties files have pairs. The u of `\u` and the x of `&#x` are lowercase.

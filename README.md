@@ -135,7 +135,11 @@ absolute ones, a paragraph about package.stet comes before that line. You can ig
 
 ## Translations
 For each character that the font lacks, `missing` says where it's first used and whether it can be
-composed from what's already drawn. A file's ending, in any case, says how it's read.
+composed from what's already drawn. For a separate accent, it says to save the text as NFC, whatever
+comes before it. That's only for U+0300 to U+036F, U+0653 to U+0655, U+3099 and U+309A. Other marks,
+such as Thai and Tamil vowels or Hebrew points, get the same advice as a letter would.
+
+A file's ending, in any case, says how it's read.
 
 | Ending | What counts | Escapes that are read |
 |-|-|-|

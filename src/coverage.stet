@@ -66,9 +66,14 @@ pub spec fn is_tally(lack: Lack, passages: [Passage], character: Char) -> Bool {
     }
 }
 
+// The general accents, and those of Arabic and kana.
+fn is_separate_accent(character: Char) -> Bool {
+  character is '\u{300}'..='\u{36f}' | '\u{653}'..='\u{655}' | '\u{3099}' | '\u{309a}'
+}
+
 // The least work that would add the character.
 fn advice(source: Font, character: Char) -> Text {
-  if character is '\u{300}'..='\u{36f}' { return "a separate accent: save the text as NFC" }
+  if is_separate_accent(character) { return "a separate accent: save the text as NFC" }
   recipe = recipes.standard(character, base => source.origins.get(base)) else return "draw it"
   _ = source.parts.assemble(recipe) catch obstacle { return "to compose it, {obstacle.text()}" }
   "compose {labels.show(character)}"
