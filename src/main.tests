@@ -468,6 +468,47 @@ test "however ê and ẹ are given, missing and build choose the same base for �
   })
 }
 
+const shin_accents = "accents top U+05C1\n*\naccents middle U+05BC\n*\n"
+
+test "a shin with two marks starts from the drawn shin with a dagesh" with scenarios {
+  built = """
+    \{"line_height":2,"ascent":2,"descent":0,"glyphs":[
+    \{"char":"\u{5e9}","code":1513,"advance":2,"top":1,"rows":["#"],"kerning":\{}},
+    \{"char":"\u{fb2c}","code":64300,"advance":5,"top":2,"rows":["#...","#..#"],"kerning":\{}},
+    \{"char":"\u{fb49}","code":64329,"advance":5,"top":1,"rows":["#..#"],"kerning":\{}}
+    ]}
+
+    """
+
+  with_tool(() => {
+    letters = "ascent 2\ndescent 0\nletters U+05E9 U+FB49\nt. t...\n#m #..# <\n"
+    write_file("f.sheet", letters + shin_accents + "compose U+FB2C\n")
+    expect run_command("build f.sheet") == CommandResult { stdout: built }
+  })
+}
+
+test "missing doesn't ask for a plain shin if the font has one with a dagesh" with scenarios {
+  listing = "a.txt: 1 character is missing\n  U+FB2C  \u{fb2c}  1 use  line 1  compose \u{fb2c}\n"
+  with_tool(() => {
+    write_file("f.sheet", "ascent 2\ndescent 0\nletters U+FB49\nt...\n#..# <\n" + shin_accents)
+    write_file("a.txt", "\u{fb2c}\n")
+    expect run_command("missing f.sheet a.txt") == CommandResult { exit_code: 1, stdout: listing }
+  })
+}
+
+test "a base may be drawn at its duplicate code, and the lower of two codes wins" with scenarios {
+  with_tool(() => {
+    latin = "ascent 4\ndescent 0\nletters A U+212B\n... .t.\n.t. .#.\n.#. ###\n#.# #.# <\n"
+    write_file("f.sheet", latin + "accents top acute\n*\ncompose U+01FA\n")
+    expect run_command("preview f.sheet Ǻ")
+      == CommandResult { stdout: "Ǻ\n.#.\n.#.\n###\n#.# <\n\n" }
+
+    greek = "ascent 3\ndescent 1\nletters U+03AC U+1F71\n.# #..\n.. ...\n## ### <\nb. b..\n"
+    write_file("f.sheet", greek + "accents bottom U+0345\n*\ncompose U+1FB4\n")
+    expect run_command("preview f.sheet ᾴ") == CommandResult { stdout: "ᾴ\n.#\n..\n## <\n#.\n\n" }
+  })
+}
+
 test "missing lists what each translation lacks, and how to add it" with scenarios {
   with_tool(() => {
     write_file("font/b.sheet", "letters e\nt\n# <\n\naccents top acute\n#\n+")
