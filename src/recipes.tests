@@ -34,13 +34,13 @@ test "the most complete letter in the font is the base, but never the letter its
   expect parts_of('\u{212b}', "AÅ") == "Å"
 }
 
-// The accented letters of Latin and Greek, apart from those that NFC replaces.
+// Every character that Unicode takes apart into a letter and accents, whatever its code.
 fn accented_letters() -> List<Char> {
   var letters = List<Char>()
-  for code in 0xc0..0x2000 {
+  for code in 0..0x110000 {
     letter = Char.of(u32(code)) else continue
-    is_accented = unicode.nfd("{letter}") != "{letter}" and unicode.nfc("{letter}") == "{letter}"
-    if is_accented and (code < 0x400 or code >= 0x1e00) { letters.push(letter) }
+    [_, second, ..] = unicode.nfd("{letter}").char_list() else continue
+    if unicode.category(second) != :other_letter { letters.push(letter) }
   }
 
   letters
@@ -86,14 +86,16 @@ data Candidate { letter: Char, positions: List<Int> }
 fn candidates_for(whole: Char, letters: [(Char, List<Char>)]) -> List<Candidate> {
   parts = unicode.nfd("{whole}").char_list()
   letters.filter_map(((letter, own)) => {
-    if letter == whole or not own.all(part => parts.has(part)) { return none }
-    rest = parts.filter(part => not own.has(part)).map(part => "{part}").join("")
-    if unicode.nfc("{letter}{rest}") != "{whole}" { return none }
+    if own.size >= parts.size or own[0] != parts[0] { return none }
+    var rest = copy parts
+    for part in own { _ = rest.remove(try rest.find(part)) }
+    added = rest.map(part => "{part}").join("")
+    if unicode.nfc("{letter}{added}") != unicode.nfc("{whole}") { return none }
     Candidate { letter, positions: own.filter_map(part => parts.find(part)) }
   })
 }
 
-test "a base is chosen by its completeness, then by how it's given, then by Unicode's order" {
+test "a base is chosen by its completeness, how it's given, Unicode's order and its code" {
   letters = accented_letters().map(letter => (letter, unicode.nfd("{letter}").char_list()))
   for (whole, parts) in letters {
     if parts.size < 3 { continue }
@@ -110,8 +112,21 @@ test "a base is chosen by its completeness, then by how it's given, then by Unic
 
       var source = Sheets()
       source.read("s", text)
-      best = present.min_by(((each, given)) => (-each.positions.size, Int(given), each.positions))
+      best = present.min_by(
+        ((each, given)) => (-each.positions.size, Int(given), each.positions, each.letter)
+      )
       expect source.recipe_for(whole)?.base == best?.0.letter
+    }
+  }
+}
+
+test "a whole letter is copied only from the code that NFC gives it" {
+  for _, codes in accented_letters().group_by(letter => unicode.nfd("{letter}")) {
+    for whole in codes {
+      for other in codes {
+        is_copy = other != whole and unicode.nfc("{whole}") == "{other}"
+        expect parts_of(whole, "{other}") == if is_copy { "{other}" } else { parts_of(whole) }
+      }
     }
   }
 }
