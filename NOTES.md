@@ -50,8 +50,9 @@
   are left out.
 - Unicode's recipe starts from the most complete letter in the font, so ớ is made from ơ if there is
   one. Among equally complete bases, a drawn one comes first, then one with the sheet's own recipe,
-  then any other. A tie after that goes by Unicode's order of accents, which puts ẹ before ê. The
-  advice from `missing` follows the same choice.
+  then any other. A tie after that goes by Unicode's order of accents, which puts ẹ before ê, and
+  then to the lowest code. The advice from `missing` follows the same choice.
+- `compose` copies a whole letter to its duplicate code, as from Å to U+212B, but never from one.
 - The chosen base needs the anchor, and an anchor takes one accent. No other base is tried, even if
   the chosen one lacks the anchor or can't be composed. So adding a letter, even on the advice of
   `missing`, can change another's base and get the font refused.

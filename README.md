@@ -70,7 +70,9 @@ its parts, as with ď or ģ.
 
 **Letters with several accents** start from the most complete letter in the font. Among equally
 complete ones, a drawn one comes first, and then one with your own recipe. So if you draw ê and
-compose ẹ, ệ is your ê with a dot below, and that ê needs a bottom anchor.
+compose ẹ, ệ is your ê with a dot below, and that ê needs a bottom anchor. An accented letter can be
+the base whatever its code, such as the Hebrew U+FB49 or an Å at U+212B. If one letter is equally
+good at two codes, the lower is used.
 
 ## Spacing
 A letter's advance is its width plus the gap. Each pair is then closed up as far as it can be while

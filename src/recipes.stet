@@ -67,13 +67,42 @@ fn with_marks(letter: Char, marks: [Char]) -> Text {
   "{letter}" + marks.map(mark => "{mark}").join("")
 }
 
+// The accented letters that NFC never gives, by their NFD. Some duplicate another code, as U+212B
+// does Å. NFC leaves the others in parts, as it does the Hebrew U+FB49.
+const letters_outside_nfc: Map<Text, List<Char>> = find_letters_outside_nfc()
+
+fn find_letters_outside_nfc() -> Map<Text, List<Char>> {
+  var found = Map<Text, List<Char>>()
+  for code in 0..0x110000 {
+    letter = Char.of(u32(code)) else continue
+    parts = unicode.nfd("{letter}")
+    if parts.char_count() > 1 and unicode.nfc(parts) != "{letter}" {
+      found.get_or_insert(parts, []).push(letter)
+    }
+  }
+
+  found
+}
+
+// Each character that's the letter with the marks `in_base`, in order of code. A whole letter is
+// copied only from the one that NFC gives.
+fn Split.bases(self, letter: Char) -> List<Char> {
+  spelled = with_marks(letter, @in_base)
+  var found: List<Char> = if unicode.nfc(spelled).char_list() is [only] { [only] } else { [] }
+  if not @added.is_empty() and letters_outside_nfc.get(spelled) is some(others) {
+    found.extend(others)
+  }
+
+  found.sorted()
+}
+
 // A recipe whose base is in the font, and how that base got there.
 data Choice { recipe: Recipe, origin: Origin }
 
 // The recipe that Unicode gives, or none if the character has no parts. It starts from the most
 // complete letter that the font has, so ớ is made from ơ if there is one, and otherwise from o.
-// Among equally complete ones, it takes the one with the earliest Origin. `origin_of` returns none
-// for a letter that the font lacks.
+// Among equally complete ones, it takes the one with the earliest Origin, then the earliest marks,
+// and then the lowest code. `origin_of` returns none for a letter that the font lacks.
 pub fn standard(character: Char, origin_of: fn(Char) -> Origin?) -> Recipe? {
   parts = unicode.nfd("{character}").char_list()
   marks = parts[1..]
@@ -84,13 +113,13 @@ pub fn standard(character: Char, origin_of: fn(Char) -> Origin?) -> Recipe? {
 
   var choices = List<Choice>()
   for split in splits(marks) {
-    [base] = unicode.nfc(with_marks(parts[0], split.in_base)).char_list() else continue
-
-    // Accents on the same side can't change places: ū with a diaeresis is ṻ, and not ǖ.
-    is_same_letter = unicode.nfd(with_marks(base, split.added)).char_list() == parts
-    if is_same_letter and base != character and origin_of(base) is some(origin) {
-      recipe = Recipe { base, accents: split.added.map(mark => mark_name(mark)) }
-      choices.push(Choice { recipe, origin })
+    for base in split.bases(parts[0]) {
+      // Accents on the same side can't change places: ū with a diaeresis is ṻ, and not ǖ.
+      is_same_letter = unicode.nfd(with_marks(base, split.added)).char_list() == parts
+      if is_same_letter and base != character and origin_of(base) is some(origin) {
+        recipe = Recipe { base, accents: split.added.map(mark => mark_name(mark)) }
+        choices.push(Choice { recipe, origin })
+      }
     }
   }
 
