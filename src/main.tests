@@ -595,6 +595,19 @@ test "missing reads .arb and .jsonc files as JSON" with scenarios {
   })
 }
 
+test "an unclosed comment or a lone slash is a syntax error" with scenarios {
+  with_tool(() => {
+    write_file("f.sheet", sheet_of("b"))
+    write_file("a.jsonc", `{"a": "b"} /* note` + "\n")
+    expect run_command("missing f.sheet a.jsonc")
+      == refused("a.jsonc: must be JSON, but has a syntax error at byte 11")
+
+    write_file("a.jsonc", "// fine\n" + `{"a": "b"} / note` + "\n")
+    expect run_command("missing f.sheet a.jsonc")
+      == refused("a.jsonc: must be JSON, but has a syntax error at line 2, column 12")
+  })
+}
+
 test "missing reads the escapes of a .properties file, and not of a plain one" with scenarios {
   with_tool(() => {
     write_file("f.sheet", sheet_of(`a = \ u 2 0 c 4 1 6`))
