@@ -20,6 +20,22 @@ test "damaged JSON is refused" {
   expect found_in("pl.json", damaged) is [message] and message.starts_with("error: pl.json: ")
 }
 
+test "a slash that starts no whole comment is a syntax error at that slash, wherever it is" {
+  tokens = `{ "é/" : [ 1 , "/*" , null ] , "b" : true }`.words().list()
+  space = each(" ", "\r\n", " // é\n", " /* é */ ", "\n/* é */", "/*\né*/")
+  earlier = tokens[..each(0..=tokens.size)].map(token => "{token}{space}").join("")
+  lines = earlier.split('\n').list()
+  place: Text = if lines is [_, .., last] {
+    "line {lines.size}, column {last.char_count() + 1}"
+  } else {
+    "byte {earlier.size}"
+  }
+
+  text = each("", "\u{feff}") + earlier + each("/", "/ note\n}", "/* note\n}", "/*/")
+  expect found_in("a.jsonc", text)
+    == ["error: a.jsonc: must be JSON, but has a syntax error at {place}"]
+}
+
 test "half of a surrogate pair counts as the replacement character" {
   expect found_in("pl.json", `["\ud83d"]`) == ["[0]: \u{fffd}"]
 }
