@@ -80,7 +80,9 @@
   by a combining accent needs a glyph for that accent. Invisible characters are listed too.
 - Every glyph moves the pen, so a separate accent doesn't sit on the letter before it. `missing`
   advises NFC for those that README.md lists, even where that has no such letter.
-- JSON may have comments and repeated keys, and may nest 100 deep.
+- JSON may have comments and repeated keys, and may nest 100 deep. A slash that starts no whole
+  comment is a syntax error. Its place is a line and a column, or on the first line a byte, counted
+  from 0 after any byte-order mark.
 - In a .properties or .xml file, an escape names no character if it's half of a surrogate pair or is
   above U+10FFFF. Only .properties files have pairs. The u of `\u` and the x of `&#x` are lowercase.
 - A PO file's header is left out, and only the first entry can be the header. No msgid is checked,

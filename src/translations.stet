@@ -1,5 +1,6 @@
 // Finds the text that a player will see in a translation file.
 import json
+import scan
 import ./escapes { Syntax }
 import ./problem { Rejected, rejected }
 
@@ -56,13 +57,28 @@ fn from_json(file: Str, text: Str) -> List<Passage> {
   // Comments are allowed only on a second try, since the parser isn't proved when it allows them.
   document = json.parse_with(text, plain_json) catch _ {
     json.parse_with(text, json.Options { ..plain_json, allow_comments: true }) catch e {
-      fail rejected(file, e.public_message())
+      fail rejected(file, json_mistake(text, e))
     }
   }
 
   var found = List<Passage>()
   add_strings(edit found, document.root(), "")
   found
+}
+
+// At a stray slash, the parser's message says that comments aren't allowed, even when they are. So
+// that's worded here like its other syntax errors.
+fn json_mistake(text: Str, mistake: json.Error) -> Text {
+  offset = mistake.offset else return mistake.public_message()
+  if text.get(offset) != '/' { return mistake.public_message() }
+  message = "must be JSON, but has a syntax error"
+  place = scan.position(text, offset)
+  if place.line > 1 {
+    return "{message} at line {place.line}, column {place.column}"
+  }
+
+  earlier = text[..offset].trim_prefix("\u{feff}")
+  "{message} at byte {earlier.size}"
 }
 
 // The strings in the JSON value at `at`, in order and without the keys, down to `depth` levels.
