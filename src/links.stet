@@ -37,9 +37,11 @@ fn steps(path: Str) -> List<Text> {
 // The chain from a path on the command line. Only its first link and its end can be seen.
 pub fn from_argument(path: Path) -> Chain {
   name = path.display()
-  if not is_link(path) { return Chain { names: [name], is_whole: true } }
+  end = end_of(path) else name
+
+  // A save follows no link here. One such as /dev/fd/3 is written directly, and can't be read.
+  if end == name { return Chain { names: [name], is_whole: true } }
   target = target_of(path)
-  end = end_of(path) else return Chain { names: [name, target], is_whole: true }
   folder = if target.starts_with("/") { "" } else { name[..(name.find_last('/') else -1) + 1] }
   Chain { names: [name, target, end], is_whole: steps(folder + target) == steps(end) }
 }

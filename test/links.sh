@@ -36,6 +36,14 @@ for out in one two three; do
   next=$out
 done
 
+# The system's own links to an open file are written too, as in `-o >(gzip)`.
+"$PROGRAM" build font > described
+for out in /dev/stdout /dev/fd/1 /dev/fd/3; do
+  "$PROGRAM" build font -o "$out" 2>&1 3>&1 | cmp - described
+  "$PROGRAM" build font -o "$out" > printed 2>&1 3>&1
+  cmp printed described
+done
+
 # A link that leaves its folder gets one line, and nothing is changed.
 mkdir g game
 ln -s ../font/latin.sheet g/latin.sheet
