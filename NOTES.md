@@ -1,11 +1,12 @@
 # Notes
 
 ## Open questions
-- May the program read any link, to see every name in a chain from `--out`? Its limits show it only
-  the first link's target and the chain's end, and it's to reach no more files. So where names may be
-  hidden, it's refused if the file at the end has a sheet's statement or comment. That keeps rule 11,
-  but refuses such a file though no hidden name ends in .sheet, and misses a hidden .sheet name that
-  leads to any other file, or to none. Being exact would take `may read anything`.
+- May the program read any link, to see every name in a chain? That would take `may read anything`,
+  and it's to reach no more files. Today a name can be hidden if `build -o` has two or more links,
+  or one that goes by `..` or a linked folder, or if an export's link goes by another name for its
+  folder. Such a chain is refused if the file at its end has a sheet's statement or comment, which
+  keeps rule 11. So it can be refused though no name ends in .sheet, and a hidden .sheet name is
+  missed if it leads to any other file, or to none.
 - Should an export still accept a link to ../x, where x is a link back into the folder? It's refused
   as leaving. Only following it tells it from ../elsewhere.png, which has to get just one line.
 

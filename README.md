@@ -127,8 +127,9 @@ doesn't cover a .fnt under another name that uses the same pages.
 ## Links
 `build -o` follows a link, and `export` replaces one. Either is refused, and changes nothing, if the
 link leads to one of the font's sheets, or if a name in its chain of links ends in .sheet, in any
-case. `build` can read only the first link of a chain, and where it ends. If there may be others
-between them, it's also refused when the file at the end has a sheet's statement or comment.
+case. Not every link can be read: `build` sees only the first of a chain, and where it ends. So if a
+name may be hidden, the file at the end decides, and is refused if it has a sheet's statement or
+comment.
 
 A link in a font's folder, or in the place of a .fnt or a page, has to stay in that folder. Otherwise
 it's refused, as in `g/latin.sheet: this link leaves its folder`. A sheet's link that leaves by `..`
@@ -230,7 +231,7 @@ printing the grid.
 - `missing` checks every file's text against the font, and exits with 0 only if nothing is missing.
 
 Choosing a format by the file's name, reading .properties and .xml files, the path that names a JSON
-string, the advice, and laying out and printing the rows are only tested.
+string, the place of a syntax error, the advice, and laying out and printing the rows are only tested.
 
 **Files.** Proved:
 - A file is written only after the whole font has compiled, and that file has been found not to be
@@ -240,6 +241,7 @@ string, the advice, and laying out and printing the rows are only tested.
 
 Only tested:
 - Other fonts' sheets are safe too, through any chain of links.
+- A link that leaves its folder is refused.
 - The path that an export checks for a sheet is the one that it writes.
 - A build or an export that does its job saves its files whole.
 - After a kill, a power cut or a failing disk, the description is the old one or the new one, and no

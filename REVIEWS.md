@@ -1,4 +1,6 @@
 # Reviews
+Bugs 1 to 4 below have been fixed, and so has the refusal of a link that leaves its folder. The owner
+has settled the other points as they stand.
 
 ## 2027-01-07, at 5ebd6bc
 
