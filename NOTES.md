@@ -1,15 +1,5 @@
 # Notes
 
-## Open questions
-- May the program read any link, to see every name in a chain? That would take `may read anything`,
-  and it's to reach no more files. Today a name can be hidden if `build -o` has two or more links,
-  or one that goes by `..` or a linked folder, or if an export's link goes by another name for its
-  folder. Such a chain is refused if the file at its end has a sheet's statement or comment, which
-  keeps rule 11. So it can be refused though no name ends in .sheet, and a hidden .sheet name is
-  missed if it leads to any other file, or to none.
-- Should an export still accept a link to ../x, where x is a link back into the folder? It's refused
-  as leaving. Only following it tells it from ../elsewhere.png, which has to get just one line.
-
 ## Rules that must always hold
 1. The ink of two letters on a line never touches, even diagonally.
 2. Each pair sits as close as its shapes and the font's settings allow. With `digits`, a pair that
@@ -72,8 +62,7 @@
 - Exports to one folder take turns, so one is refused on a disk that can't lock a folder.
 - The .fnt is a new file each time, with the usual permissions.
 - A link in the place of a .fnt or a page is replaced, and what it led to is left alone. The export
-  is refused if there's a folder in that place, or a link that leaves FOLDER, since that can't be
-  checked for a sheet. One that leaves by `..` may come back, but only by the folder's real name.
+  is refused if there's a folder in that place.
 - Sheets and translations have to be UTF-8, with or without a byte-order mark.
 - Lines end with LF or CR LF. A sheet or a PO file is refused if one ends with CR alone. In a plain
   file, a CR alone needs no glyph, and doesn't count in line numbers.

@@ -127,14 +127,21 @@ doesn't cover a .fnt under another name that uses the same pages.
 ## Links
 `build -o` follows a link, and `export` replaces one. Either is refused, and changes nothing, if the
 link leads to one of the font's sheets, or if a name in its chain of links ends in .sheet, in any
-case. Not every link can be read: `build` sees only the first of a chain, and where it ends. So if a
-name may be hidden, the file at the end decides, and is refused if it has a sheet's statement or
-comment.
+case.
 
 A link in a font's folder, or in the place of a .fnt or a page, has to stay in that folder. Otherwise
-it's refused, as in `g/latin.sheet: this link leaves its folder`. A sheet's link that leaves by `..`
-and comes back gets the same refusal. If only following a link shows that it leaves, as with some
-absolute ones, a paragraph about package.stet comes before that line. You can ignore it.
+it's refused, as in `g/latin.sheet: this link leaves its folder`. If only following a link shows that
+it leaves, as with some absolute ones, a paragraph about package.stet comes before that line. You can
+ignore it.
+
+The program may look only at the files and folders on its command line, which sets two limits.
+- **A name in a chain can be hidden.** That happens if `build -o` goes by two or more links, or by
+  one that uses `..` or a linked folder, or if an export's link goes by another name for its folder.
+  The file at the end then decides, and is refused if it has a sheet's statement or comment. So a
+  chain can be refused though no name ends in .sheet, and a hidden .sheet name is missed if it leads
+  to any other file, or to none.
+- **A link that leaves by `..` can seldom come back.** A sheet's link never may. An export's link
+  may, but only by the folder's real name, so one to ../x is refused even if x leads back in.
 
 ## Translations
 For each character that the font lacks, `missing` says where it's first used and whether it can be
