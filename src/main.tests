@@ -6,6 +6,7 @@ import server/scenarios {
 }
 import ./engine
 import ./model { Design, Model }
+import ./screens { previewed, touches }
 import ./viewer
 
 const sheet = """
@@ -696,9 +697,6 @@ test "only one byte-order mark is dropped" with scenarios {
 type Block = [[Bool; 3]; 6]
 type Letter = a | b | c | acute_a
 
-data Described { glyphs: List<description.Entry> }
-Described is json.Json
-
 fn block_sheet(blocks: [Block; 3]) -> Text {
   var text =
     "ascent 3\ndescent 1\ncompose á\naccents top acute\n.#\n+.\nletters a b c\nt.. ... ...\n"
@@ -713,18 +711,6 @@ fn block_sheet(blocks: [Block; 3]) -> Text {
   text
 }
 
-// The cells that have a hash, as (x, y) with y counted up from the baseline.
-fn hashes(rows: [Text], left: Int, top: Int) -> List<(Int, Int)> {
-  var found = List<(Int, Int)>()
-  for row, cells in rows {
-    for x, cell in cells.bytes {
-      if cell == '#' { found.push((left + x, top - 1 - row)) }
-    }
-  }
-
-  found
-}
-
 // This draws from the description as README.md tells a game to, and so checks what leaves the
 // program.
 test "a game gets every pixel, no letters that touch, and what the preview showed" (
@@ -734,50 +720,23 @@ test "a game gets every pixel, no letters that touch, and what the preview showe
   with_tool(() => {
     write_file("random.sheet", block_sheet(blocks))
     built = run_command("build random.sheet")
-    entries = json.decode<Described>(built.stdout).glyphs
+    game = screens.load(built.stdout)
+    entries = game.glyphs
     expect entries.map(entry => entry.char) == ["a", "b", "c", "á"]
 
     for at, entry in entries {
       block = blocks[at % 3]
       is_accented = at == 3
       pixels = block.sum(row => row.count(on => on)) + if is_accented { 1 } else { 0 }
-      expect hashes(entry.rows, 0, entry.top).size == pixels
+      expect entry.ink().size == pixels
       is_too_tall = is_accented or block[0].has(true) or block[5].has(true)
       expect built.stderr.contains("{entry.char} exceeds") == is_too_tall
     }
 
-    var screen = List<(Int, Int)>(), pen = 0, text = ""
-    for at, letter in word {
-      entry = entries[Int(letter)]
-      if at > 0 {
-        pen += entries[Int(word[at - 1])].kerning.get(entry.char) else 0
-      }
-
-      ink = hashes(entry.rows, pen, entry.top)
-      expect not ink.any(p => screen.any(q => (p.0 - q.0).abs() <= 1 and (p.1 - q.1).abs() <= 1))
-      screen.extend(ink)
-      pen += entry.advance
-      text.add(entry.char)
-    }
-
-    picture = run_command("preview random.sheet {text}").stdout.lines()[1..].map(row => "{row}")
-    baseline = picture.find_where(row => row.ends_with("<")) else panic("no baseline")
-    expect hashes(picture, 0, baseline + 1).sorted() == screen.sorted()
+    text = word.map(letter => entries[Int(letter)].char).join("")
+    expect previewed(run_command("preview random.sheet {text}")) == game.draw_apart(text)
   })
 }
-
-// The description's fields are named again here, so that renaming one in the program shows.
-data GameGlyph {
-  char: Text,
-  code: Int,
-  advance: Int,
-  top: Int,
-  rows: List<Text>,
-  kerning: Map<Text, Int>,
-}
-
-data GameFont { line_height: Int, ascent: Int, descent: Int, glyphs: List<GameGlyph> }
-GameFont is json.Json
 
 type LetterIndex = Int where 0 <= it < 5
 
@@ -803,14 +762,14 @@ test "a font of any widths, settings and stacks of accents agrees with a slow mo
     expect built.stderr.lines().map(line => "{line}").sorted() == expected.warnings.sorted()
     expect built.exit_code == if expected.warnings.is_empty() { 0 } else { 1 }
 
-    game = json.decode_strict<GameFont>(read_file("font.json") else "")
+    game = screens.load(read_file("font.json") else "")
     expect (game.ascent, game.descent) == (expected.ascent, expected.descent)
     expect game.line_height == expected.ascent + expected.descent
     expect game.glyphs.map(entry => entry.char) == model.names
     for at, letter in expected.letters {
       entry = game.glyphs[at]
       expect entry.code == model.codes[at] and entry.advance == expected.advance(at)
-      expect hashes(entry.rows, 0, entry.top).sorted() == letter.ink
+      expect entry.ink() == letter.ink
       var kerning = Map<Text, Int>()
       for next in 0..expected.letters.size {
         amount = expected.kerning(at, next)
@@ -820,25 +779,10 @@ test "a font of any widths, settings and stacks of accents agrees with a slow mo
       expect entry.kerning == kerning
     }
 
-    var screen = List<(Int, Int)>(), pen = 0, text = ""
-    for at, index in word {
-      entry = game.glyphs[index]
-      if at > 0 {
-        pen += game.glyphs[word[at - 1]].kerning.get(entry.char) else 0
-      }
-
-      ink = hashes(entry.rows, pen, entry.top)
-      expect not ink.any(p => screen.any(q => (p.0 - q.0).abs() <= 1 and (p.1 - q.1).abs() <= 1))
-      screen.extend(ink)
-      pen += entry.advance
-      text.add(entry.char)
-    }
-
+    text = word.map(index => model.names[index]).join("")
     shown = run_command("preview s {text}")
     expect (shown.stderr, shown.exit_code) == (built.stderr, built.exit_code)
-    picture = shown.stdout.lines()[1..].map(row => "{row}")
-    baseline = picture.find_where(row => row.ends_with("<")) else panic("no baseline")
-    expect hashes(picture, 0, baseline + 1).sorted() == screen.sorted()
+    expect previewed(shown) == game.draw_apart(text)
   })
 }
 
@@ -1317,9 +1261,7 @@ test "an engine draws any exported font as the preview and a slow model do" (
     text = word.map(index => model.names[index]).join("")
     shown = run_command("preview s {text}")
     expect exported == CommandResult { ..shown, stdout: "" }
-    picture = shown.stdout.lines()[1..].map(row => "{row}")
-    baseline = picture.find_where(row => row.ends_with("<")) else panic("no baseline")
-    expect game.draw(text) == hashes(picture, 0, baseline + 1).sorted()
+    expect game.draw(text) == previewed(shown)
   })
 }
 
@@ -1599,12 +1541,6 @@ test "a digit that reaches past the line's last letter is drawn whole" with scen
   })
 }
 
-fn previewed(text: Str) -> List<(Int, Int)> {
-  picture = run_command("preview s '{text}'").stdout.lines()[1..].map(row => "{row}")
-  baseline = picture.find_where(row => row.ends_with("<")) else panic("no baseline")
-  hashes(picture, 0, baseline + 1)
-}
-
 // In the words, none stands for a digit that the font lacks.
 test "swapping one digit for another changes no pixel of a preview but its own" (
   design: Design,
@@ -1615,13 +1551,13 @@ test "swapping one digit for another changes no pixel of a preview but its own" 
   texts = words.map(word => word.map(index => index.map(at => model.names[at]) else "7").join(""))
   with_tool(() => {
     write_file("s", expected.sheet + "letters 1\n. <")
-    around = previewed(texts.join("1"))
+    around = previewed(run_command("preview s '{texts.join("1")}'"))
     var pens = Set<Int>()
     for digit in 1..=3 {
-      screen = previewed(texts.join(model.names[digit]))
-      own = screen.filter(p => not around.has(p)).sorted()
+      screen = previewed(run_command("preview s '{texts.join(model.names[digit])}'"))
+      own = screen.filter(p => not around.has(p))
       expect screen.size == around.size + own.size
-      expect not own.any(p => around.any(q => (p.0 - q.0).abs() <= 1 and (p.1 - q.1).abs() <= 1))
+      expect not touches(own, around)
       expect own.map(p => (p.0 - own[0].0, p.1)) == expected.letters[digit].ink
       if own.first() is some(leftmost) { pens.add(leftmost.0) }
     }
