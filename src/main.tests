@@ -78,13 +78,12 @@ test "just a folder's visible .sheet files are read, and none is passed over" wi
   with_tool(() => {
     extra = "letters x\n# <"
     write_file("font/parts/x", extra)
-    path = system.any_path("font/{name}")
     match kind {
       :file => write_file("font/{name}", extra)
       :folder => write_file("font/{name}/x.sheet", extra)
-      :link_to_file => file_details.make_symlink("parts/x", path)
-      :link_to_folder => file_details.make_symlink("parts", path)
-      :broken_link => file_details.make_symlink("parts/gone", path)
+      :link_to_file => make_chain("font", [name, "parts/x"])
+      :link_to_folder => make_chain("font", [name, "parts"])
+      :broken_link => make_chain("font", [name, "parts/gone"])
     }
 
     result = run_command("build font")
@@ -173,7 +172,7 @@ test "the description never replaces a sheet" with scenarios {
 test "the description doesn't replace another font's sheet through a link" with scenarios {
   with_tool(() => {
     write_file("bold.sheet", sheet)
-    file_details.make_symlink("bold.sheet", "font.json")
+    make_chain(".", ["font.json", "bold.sheet"])
     result = run_command("build font -o font.json")
     expect read_file("bold.sheet") == sheet
     expect result == refused("font.json: --out can't be a sheet")
@@ -183,8 +182,8 @@ test "the description doesn't replace another font's sheet through a link" with 
 test "nor does it replace a sheet that's a link itself" with scenarios {
   with_tool(() => {
     write_file("other/latin.v2", sheet)
-    file_details.make_symlink("latin.v2", "other/latin.sheet")
-    file_details.make_symlink("other/latin.sheet", "font.json")
+    make_chain("other", ["latin.sheet", "latin.v2"])
+    make_chain(".", ["font.json", "other/latin.sheet"])
     result = run_command("build font -o font.json")
     expect read_file("other/latin.v2") == sheet
     expect result == refused("font.json: --out can't be a sheet")
@@ -207,11 +206,9 @@ test "however --out leads to a file, it's written unless it's a sheet" with scen
   with_tool(() => {
     write_file("a.txt", sheet)
     if is_there { write_file(target.path, sheet) }
-    var out: Text = target.path
-    for link in 0..links {
-      file_details.make_symlink(system.any_path(out), system.any_path("link{link}"))
-      out = "link{link}"
-    }
+    names = link_names(links) + ["{target.path}"]
+    make_chain(".", names)
+    out = names[0]
 
     earlier = read_file(target.path)
     result = run_command("build a.txt -o {out}")
@@ -235,8 +232,10 @@ fn make_chain(folder: Str, names: [Text]) {
   }
 }
 
+fn link_names(count: Size) -> List<Text> { List.filled_by(count, at => "link{at}") }
+
 test "a build is refused wherever a sheet is in a chain of links, and only then" with scenarios {
-  var names = List.filled_by(each(1..=5), at => "name{at}")
+  var names = link_names(each(1..=5))
   ending = each(".sheet", ".SHEET", ".sheet.json")
   names[each(0..names.size)] += ending
   is_sheet = ending != ".sheet.json"
@@ -1068,17 +1067,6 @@ fn with_export(scene: fn()) {
 
 const exported_files: List<Text> = ["font.fnt", "font_0.png", "font_1.png"]
 
-// Puts a chain of links in the place of one of game's files.
-fn link(file: Str, target: Str, links: Int) {
-  io.remove(system.any_path("game/{file}"))
-  var next: Text = target
-  for step in 1..=links {
-    name: Text = if step == links { file } else { "link{step}" }
-    file_details.make_symlink(system.any_path(next), system.any_path("game/{name}"))
-    next = name
-  }
-}
-
 test "an export is refused if any of its files leads to a sheet" with scenarios {
   file = each(exported_files)
   with_export(() => {
@@ -1089,7 +1077,8 @@ test "an export is refused if any of its files leads to a sheet" with scenarios 
       io.remove(system.any_path("game/{file}"))
       file_details.make_hard_link("game/a.txt", system.any_path("game/{file}"))
     } else {
-      link(file, each("a.txt", "bold.sheet", "BOLD.SHEET", "new.sheet"), links)
+      target: Text = each("a.txt", "bold.sheet", "BOLD.SHEET", "new.sheet")
+      make_chain("game", [file] + link_names(links - 1) + [target])
     }
 
     earlier = contents_of("game")
@@ -1100,7 +1089,7 @@ test "an export is refused if any of its files leads to a sheet" with scenarios 
 
 test "an export is refused wherever a sheet is in a chain of links, and only then" with scenarios {
   file = each(exported_files)
-  var names = List.filled_by(each(1..=4), at => "name{at}")
+  var names = link_names(each(1..=4))
   ending = each(".sheet", ".SHEET", ".sheet.png")
   names[each(0..names.size)] += ending
   with_export(() => {
@@ -1157,7 +1146,7 @@ test "any other link is replaced, even one to another of the export's files" wit
   with_export(() => {
     write_file("game/notes.txt", "notes")
     expected = contents_of("game")
-    link(file, target, 1)
+    make_chain("game", [file, target])
     expect export_two_pages() == CommandResult {}
     expect contents_of("game") == expected
   })
