@@ -1,15 +1,13 @@
 // These tests run the real main on a simulated machine.
 import file_details
 import json
-import server/scenarios {
-  CommandResult, check_all_or_nothing, read_file, read_file_bytes, run_command, write_file,
-}
+import server/scenarios { CommandResult, read_file, read_file_bytes, run_command, write_file }
 import ./engine
 import ./model { Design, Model }
 import ./screens { previewed, touches }
 import ./viewer
 
-const sheet = """
+pub const sheet = """
   ascent 4
   descent 1
   letters T   . space
@@ -19,7 +17,7 @@ const sheet = """
           .#. # . <
   """
 
-const described = """
+pub const described = """
   \{"line_height":5,"ascent":4,"descent":1,"glyphs":[
   \{"char":" ","code":32,"advance":2,"top":0,"rows":[],"kerning":\{}},
   \{"char":".","code":46,"advance":2,"top":1,"rows":["#"],"kerning":\{"T":-1}},
@@ -28,135 +26,12 @@ const described = """
 
   """
 
-fn with_tool(scene: fn()) {
+pub fn with_tool(scene: fn()) {
   scenarios.run(main, autostart: false, files: [("font/a.sheet", sheet)], scene)
 }
 
-fn refused(message: Str) -> CommandResult { CommandResult { exit_code: 2, stderr: "{message}\n" } }
-
-test "build prints the description, or saves it" with scenarios {
-  with_tool(() => {
-    expect run_command("build font/a.sheet") == CommandResult { stdout: described }
-    expect run_command("build font -o font.json") == CommandResult {}
-    expect read_file("font.json") == described
-  })
-}
-
-test "a folder's sheets make one font, and its other files are left out" with scenarios {
-  with_tool(() => {
-    write_file("font/b.sheet", "\u{feff}gap 2\ntuck 0\nletters \"\n#.# <\n")
-    write_file("font/._b.sheet", "junk")
-    write_file("font/notes.txt", "junk")
-    result = run_command("build font")
-    expect result.exit_code == 0
-    expect result.stdout.contains(`{"char":"\"","code":34,"advance":5,"top":1,"rows":["#.#"],`)
-    expect result.stdout.count(`"kerning":{}`) == 4
-  })
-}
-
-test "a subfolder is left out, even if it's named like a sheet" with scenarios {
-  with_tool(() => {
-    write_file("font/old.sheet/a.sheet", sheet)
-    expect run_command("build font") == CommandResult { stdout: described }
-  })
-}
-
-test "a folder's B.SHEET is read too" with scenarios {
-  with_tool(() => {
-    write_file("f/a.sheet", sheet_of("a"))
-    write_file("f/B.SHEET", "letters x\n# <\n")
-    expect run_command("preview f ax") == CommandResult { stdout: "ax\n#.# <\n\n" }
-  })
-}
-
-type EntryKind = file | folder | link_to_file | link_to_folder | broken_link
-
-test "just a folder's visible .sheet files are read, and none is passed over" with scenarios {
-  ending = each(".sheet", ".SHEET", ".Sheet", ".sHeeT")
-  name: Text = each("b{ending}", ".b{ending}", "b{ending}~", "b")
-  kind = each(EntryKind.all)
-  with_tool(() => {
-    extra = "letters x\n# <"
-    write_file("font/parts/x", extra)
-    match kind {
-      :file => write_file("font/{name}", extra)
-      :folder => write_file("font/{name}/x.sheet", extra)
-      :link_to_file => make_chain("font", [name, "parts/x"])
-      :link_to_folder => make_chain("font", [name, "parts"])
-      :broken_link => make_chain("font", [name, "parts/gone"])
-    }
-
-    result = run_command("build font")
-    if name != "b{ending}" or kind is :folder | :link_to_folder {
-      expect result == CommandResult { stdout: described }
-    } else if kind == :broken_link {
-      expect result == refused("font/{name}: no such file or folder")
-    } else {
-      expect result.exit_code == 0 and result.stdout.contains(`"char":"x"`)
-    }
-  })
-}
-
-test "a letter that exceeds the line height is reported, and written whole" with scenarios {
-  with_tool(() => {
-    write_file(
-      "font/b.sheet",
-      """
-        letters | ! , j
-                # # . .
-                # . . #
-                # . . #
-                # . . #
-                # # # # <
-                # . # #
-                # . # .
-                # . . .
-        """,
-    )
-
-    result = run_command("build font")
-    expect result.exit_code == 1
-    expect result.stderr.lines() == [
-      "font/b.sheet:1: ! exceeds the line height: 1 row above",
-      "font/b.sheet:1: , exceeds the line height: 1 row below",
-      "font/b.sheet:1: | exceeds the line height: 1 row above and 2 rows below",
-    ]
-    expect result.stdout.contains(`"top":5,"rows":["#","#","#","#","#","#","#","#"]`)
-  })
-}
-
-test "a mistake in a sheet leaves the last description alone" with scenarios {
-  with_tool(() => {
-    write_file("font.json", "old")
-    write_file("font/b.sheet", "letters T\n# <")
-    expect run_command("build font -o font.json")
-      == refused("font/b.sheet:1: T is already in the font, at font/a.sheet:3")
-    expect read_file("font.json") == "old"
-  })
-}
-
-type Row = Int where 0 <= it < 4
-type Slip = bad_symbol | extra_cell | extra_drawing | extra_pins
-
-test "a slip in any row of a strip is reported on its line" (row: Row, slip: Slip) with scenarios {
-  with_tool(() => {
-    var lines = sheet.lines().map(line => "{line}")
-    lines[3 + row] = match slip {
-      :bad_symbol => lines[3 + row].replace("#", "x")
-      :extra_cell => "#" + lines[3 + row].trim()
-      :extra_drawing => "# " + lines[3 + row]
-      :extra_pins => "+*+" + lines[3 + row].trim()[3..]
-    }
-
-    write_file("font/a.sheet", lines.join("\n"))
-    write_file("font.json", "old")
-    result = run_command("build font -o font.json")
-
-    // Widths are compared with the first row's, so a slip there shows in the second.
-    line_number = if slip == :extra_cell and row == 0 { 5 } else { 4 + row }
-    expect result.exit_code == 2 and result.stderr.starts_with("font/a.sheet:{line_number}: ")
-    expect read_file("font.json") == "old" and read_file("font/a.sheet") == lines.join("\n")
-  })
+pub fn refused(message: Str) -> CommandResult {
+  CommandResult { exit_code: 2, stderr: "{message}\n" }
 }
 
 test "the description never replaces a sheet" with scenarios {
@@ -224,7 +99,7 @@ test "however --out leads to a file, it's written unless it's a sheet" with scen
 }
 
 // Makes each name in the folder a link to the next.
-fn make_chain(folder: Str, names: [Text]) {
+pub fn make_chain(folder: Str, names: [Text]) {
   for at in 1..names.size {
     path = system.any_path("{folder}/{names[at - 1]}")
     io.remove(path)
@@ -264,77 +139,6 @@ test "behind links that can't be read, even a part of a sheet or a damaged one i
     expect run_command("build font -o other/font.json")
       == refused("other/font.json: --out can't be a sheet")
     expect read_file_bytes("other/v2") == contents
-  })
-}
-
-test "whatever fails, the description is the old one or the new one" with scenarios {
-  with_tool(() => {
-    write_file("font.json", "old")
-    check_all_or_nothing("build font -o font.json")
-  })
-}
-
-test "a font that can't be read is refused" with scenarios {
-  with_tool(() => {
-    write_file("other/short", "ascent 5")
-    write_file("other/latin1", [0xe9])
-    write_file("other/utf16", ['a', 0])
-    expect run_command("build none") == refused("none: no such file or folder")
-    expect run_command("build other") == refused("other: this folder has no .sheet files")
-    expect run_command("build other/short")
-      == refused("other/short: no sheet gives the font's descent")
-    expect run_command("build other/latin1") == refused("other/latin1: this isn't UTF-8 text")
-    expect run_command("build other/utf16") == refused("other/utf16: this isn't UTF-8 text")
-  })
-}
-
-test "preview draws the sentences that it's given, or else the font's samples" with scenarios {
-  with_tool(() => {
-    picture = """
-      T.T
-      ###.###
-      .#...#.
-      .#...#.
-      .#.#.#. <
-      .......
-
-
-      """
-
-    expect run_command("preview font T.T") == CommandResult { stdout: picture }
-    expect run_command("preview font")
-      == refused("font: this font has no samples, so give a sentence")
-    write_file("font/b.sheet", "sample T.T\nsample T.T")
-    expect run_command("preview font") == CommandResult { stdout: picture + picture }
-    expect run_command("preview font -b T.T").stdout == "T.T\n▀█▀ ▀█▀\n █ ▄ █ \n       \n\n"
-  })
-}
-
-fn captions(arguments: Str) -> List<Text> {
-  lines = run_command("preview font {arguments}").stdout.lines()
-  lines.filter(line => line.contains("T")).map(line => "{line}")
-}
-
-test "preview breaks lines at spaces, and never inside a word" with scenarios {
-  with_tool(() => {
-    expect captions("-w 9 'T T T'") == ["T T", "T"]
-    expect captions("-w 8 'T T T'") == ["T", "T", "T"]
-    expect captions("-w 1 ' TTT T. '") == [" TTT", "T. "]
-    expect captions("'T\tT\nTT' ''") == ["T T", "TT"]
-    expect run_command("preview font -w 0 T").exit_code == 2
-  })
-}
-
-test "preview shows a tall letter whole, and a box for a missing one" with scenarios {
-  with_tool(() => {
-    write_file("font/b.sheet", "letters |\n#\n#\n#\n#\n# <\n#\n#")
-    result = run_command("preview font '|?'")
-    expect result.stdout == "|?\n#....\n#.###\n#.#.#\n#.#.#\n#.### <\n#....\n#....\n\n"
-    expect result.exit_code == 1
-    expect result.stderr.lines() == [
-      "font/b.sheet:1: | exceeds the line height: 1 row above and 1 row below",
-      "font: the font lacks ?",
-    ]
   })
 }
 
@@ -574,7 +378,7 @@ test "missing reads JSON and PO files" with scenarios {
 }
 
 // A sheet that draws each of these letters as one pixel.
-fn sheet_of(letters: Str) -> Text {
+pub fn sheet_of(letters: Str) -> Text {
   "ascent 1\ndescent 0\nletters {letters}\n{"# ".repeat(letters.words().count())}<\n"
 }
 
