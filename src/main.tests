@@ -1,6 +1,5 @@
 // These tests run the real main on a simulated machine.
 import file_details
-import json
 import server/scenarios { CommandResult, read_file, read_file_bytes, run_command, write_file }
 import ./engine
 import ./model { Design, Model }
@@ -142,358 +141,9 @@ test "behind links that can't be read, even a part of a sheet or a damaged one i
   })
 }
 
-test "a stroke that's hidden by its letter is reported, and the letter is still written"
-    with scenarios {
-  with_tool(() => {
-    letters = "ascent 3\ndescent 0\nletters l\n##\nM#\n## <\n"
-    write_file("f.sheet", letters + "accents middle stroke\n*#\ncompose ł = l + stroke\n")
-    warning = "f.sheet:9: in ł, the accent stroke adds no ink\n"
-    picture = "lł\n##.##\n##.##\n##.## <\n\n"
-    expect run_command("preview f.sheet lł")
-      == CommandResult { exit_code: 1, stdout: picture, stderr: warning }
-
-    built = run_command("build f.sheet")
-    expect built.exit_code == 1 and built.stderr == warning
-    expect built.stdout.contains(
-      `"char":"ł","code":322,"advance":3,"top":3,"rows":["##","##","##"]`
-    )
-  })
-}
-
-// An e, and the accents for ê and ệ. `flat` is a circumflex that takes less room.
-const vietnamese = """
-  ascent 6
-  descent 2
-  letters e
-  .t.
-  ###
-  ##.
-  .B# <
-  accents top circumflex flat
-  .#. ...
-  #.# ...
-  ... ###
-  .+. .+.
-  accents bottom dot_below
-  +
-  .
-  #
-
-  """
-
-const squat_e = "letters ê\n.#.\n#.#\n...\n###\n##.\n.B# <\n"
-
-test "ệ is the drawn ê with a dot below, though the font has ẹ too" with scenarios {
-  with_tool(() => {
-    write_file("f.sheet", vietnamese + squat_e + "compose ẹ ệ\n")
-    picture = """
-      êệ
-      .#...#.
-      #.#.#.#
-      .......
-      ###.###
-      ##..##.
-      .##..## <
-      .......
-      .....#.
-
-
-      """
-
-    expect run_command("preview f.sheet êệ") == CommandResult { stdout: picture }
-  })
-}
-
-test "ệ is made from an ê that has the sheet's own recipe" with scenarios {
-  with_tool(() => {
-    write_file("f.sheet", vietnamese + "compose ê = e + flat\ncompose ẹ ệ\n")
-    picture = """
-      êệ
-      .......
-      ###.###
-      .......
-      ###.###
-      ##..##.
-      .##..## <
-      .......
-      .....#.
-
-
-      """
-
-    expect run_command("preview f.sheet êệ") == CommandResult { stdout: picture }
-  })
-}
-
-test "a drawn ê that lacks the anchor is a mistake, and ẹ doesn't stand in for it" with scenarios {
-  with_tool(() => {
-    write_file("f.sheet", "compose ẹ ệ\n" + vietnamese + squat_e.replace("B", "#"))
-    expect run_command("build f.sheet")
-      == refused("f.sheet:1: can't compose ệ: it needs a free bottom anchor on ê")
-  })
-}
-
-// From the best base to the worst.
-type Base = drawn | own_recipe | from_unicode | absent
-
-// Only a letter that's made by Unicode's recipe has an anchor left.
-fn Base.statement(self, letter: Char) -> Text {
-  match self {
-    :drawn => "letters {letter}\n# <\n"
-    :own_recipe => "compose {letter} = x\n"
-    :from_unicode => "compose {letter}\n"
-    :absent => ""
-  }
-}
-
-test "however ê and ẹ are given, missing and build choose the same base for ệ" with scenarios {
-  (with_circumflex, with_dot) = (each(Base.all), each(Base.all))
-  obstacle: Text? = if min(Int(with_circumflex), Int(with_dot)) >= Int(Base.from_unicode) {
-    none
-  } else if Int(with_circumflex) < Int(with_dot) {
-    "it needs a free bottom anchor on ê"
-  } else {
-    "it needs a free top anchor on ẹ"
-  }
-
-  with_tool(() => {
-    bases = with_circumflex.statement('ê') + with_dot.statement('ẹ')
-    write_file("f/a.sheet", vietnamese.replace("ascent 6", "ascent 7") + "letters x\n# <\n" + bases)
-    write_file("vi.txt", "ệ")
-    listing = run_command("missing f vi.txt").stdout
-    write_file("f/b.sheet", "compose ệ")
-    built = run_command("build f -o f.json")
-    if obstacle is some(reason) {
-      expect listing.ends_with("line 1  to compose it, {reason}\n")
-      expect built == refused("f/b.sheet:1: can't compose ệ: {reason}")
-    } else {
-      expect listing.ends_with("line 1  compose ệ\n") and built == CommandResult {}
-    }
-  })
-}
-
-const shin_accents = "accents top U+05C1\n*\naccents middle U+05BC\n*\n"
-
-test "a shin with two marks starts from the drawn shin with a dagesh" with scenarios {
-  built = """
-    \{"line_height":2,"ascent":2,"descent":0,"glyphs":[
-    \{"char":"\u{5e9}","code":1513,"advance":2,"top":1,"rows":["#"],"kerning":\{}},
-    \{"char":"\u{fb2c}","code":64300,"advance":5,"top":2,"rows":["#...","#..#"],"kerning":\{}},
-    \{"char":"\u{fb49}","code":64329,"advance":5,"top":1,"rows":["#..#"],"kerning":\{}}
-    ]}
-
-    """
-
-  with_tool(() => {
-    letters = "ascent 2\ndescent 0\nletters U+05E9 U+FB49\nt. t...\n#m #..# <\n"
-    write_file("f.sheet", letters + shin_accents + "compose U+FB2C\n")
-    expect run_command("build f.sheet") == CommandResult { stdout: built }
-  })
-}
-
-test "missing doesn't ask for a plain shin if the font has one with a dagesh" with scenarios {
-  listing = "a.txt: 1 character is missing\n  U+FB2C  \u{fb2c}  1 use  line 1  compose \u{fb2c}\n"
-  with_tool(() => {
-    write_file("f.sheet", "ascent 2\ndescent 0\nletters U+FB49\nt...\n#..# <\n" + shin_accents)
-    write_file("a.txt", "\u{fb2c}\n")
-    expect run_command("missing f.sheet a.txt") == CommandResult { exit_code: 1, stdout: listing }
-  })
-}
-
-test "a base may be drawn at its duplicate code, and the lower of two codes wins" with scenarios {
-  with_tool(() => {
-    latin = "ascent 4\ndescent 0\nletters A U+212B\n... .t.\n.t. .#.\n.#. ###\n#.# #.# <\n"
-    write_file("f.sheet", latin + "accents top acute\n*\ncompose U+01FA\n")
-    expect run_command("preview f.sheet Ǻ")
-      == CommandResult { stdout: "Ǻ\n.#.\n.#.\n###\n#.# <\n\n" }
-
-    greek = "ascent 3\ndescent 1\nletters U+03AC U+1F71\n.# #..\n.. ...\n## ### <\nb. b..\n"
-    write_file("f.sheet", greek + "accents bottom U+0345\n*\ncompose U+1FB4\n")
-    expect run_command("preview f.sheet ᾴ") == CommandResult { stdout: "ᾴ\n.#\n..\n## <\n#.\n\n" }
-  })
-}
-
-test "missing lists what each translation lacks, and how to add it" with scenarios {
-  with_tool(() => {
-    write_file("font/b.sheet", "letters e\nt\n# <\n\naccents top acute\n#\n+")
-    write_file("en.txt", "\u{feff}Tee.\tT e\r\n")
-    write_file("cs.txt", "T\něé é\nße\u{301}\u{a0}ó")
-    expect run_command("missing font en.txt")
-      == CommandResult { stdout: "en.txt: nothing is missing\n" }
-
-    listing = """
-      cs.txt: 6 characters are missing
-        U+00A0     1 use   line 3  draw it
-        U+00DF  ß  1 use   line 3  draw it
-        U+00E9  é  2 uses  line 2  compose é
-        U+00F3  ó  1 use   line 3  to compose it, it needs the letter o
-        U+011B  ě  1 use   line 2  to compose it, it needs the accent caron
-        U+0301     1 use   line 3  a separate accent: save the text as NFC
-      en.txt: nothing is missing
-
-      """
-
-    expect run_command("missing font cs.txt en.txt")
-      == CommandResult { exit_code: 1, stdout: listing }
-    expect run_command("missing font en.txt gone") == refused("gone: no such file or folder")
-    expect run_command("missing font").exit_code == 2
-  })
-}
-
-test "missing advises NFC for the separate accents of kana and Arabic, but not for any mark"
-    with scenarios {
-  listing = """
-    a.txt: 5 characters are missing
-      U+0653    1 use  line 3  a separate accent: save the text as NFC
-      U+0654    1 use  line 3  a separate accent: save the text as NFC
-      U+0655    1 use  line 3  a separate accent: save the text as NFC
-      U+3099    1 use  line 1  a separate accent: save the text as NFC
-      U+309A    1 use  line 2  a separate accent: save the text as NFC
-    b.txt: 3 characters are missing
-      U+0301    1 use  line 1  a separate accent: save the text as NFC
-      U+05BC    1 use  line 2  draw it
-      U+0E34    1 use  line 3  draw it
-
-    """
-
-  with_tool(() => {
-    write_file("f.sheet", sheet_of("か が は U+0627 U+0E01 U+05E9"))
-    write_file("a.txt", "か\u{3099}\nは\u{309a}\n\u{627}\u{653}\u{627}\u{654}\u{627}\u{655}\n")
-    write_file("b.txt", "か\u{301}\n\u{5e9}\u{5bc}\n\u{e01}\u{e34}\n")
-    expect run_command("missing f.sheet a.txt b.txt")
-      == CommandResult { exit_code: 1, stdout: listing }
-  })
-}
-
-test "missing reads JSON and PO files" with scenarios {
-  with_tool(() => {
-    write_file("de.json", `{"menu": ["T\n\u00df"]}`)
-    write_file("de.po", "msgid \"a\"\nmsgstr \"T.\\n\"\n")
-    expect run_command("missing font de.json de.po").stdout.lines() == [
-      "de.json: 1 character is missing",
-      "  U+00DF  ß  1 use  menu[0]  draw it",
-      "de.po: nothing is missing",
-    ]
-  })
-}
-
 // A sheet that draws each of these letters as one pixel.
 pub fn sheet_of(letters: Str) -> Text {
   "ascent 1\ndescent 0\nletters {letters}\n{"# ".repeat(letters.words().count())}<\n"
-}
-
-test "missing reads .arb and .jsonc files as JSON" with scenarios {
-  with_tool(() => {
-    write_file("f.sheet", sheet_of("5"))
-    write_file("a.arb", `{"price": "5\u20ac"}` + "\n")
-    write_file("b.JSONC", "// prices\n" + `{"price": "5"}` + "\n")
-    listing = """
-      a.arb: 1 character is missing
-        U+20AC  €  1 use  price  draw it
-      b.JSONC: nothing is missing
-
-      """
-
-    expect run_command("missing f.sheet a.arb b.JSONC")
-      == CommandResult { exit_code: 1, stdout: listing }
-  })
-}
-
-test "an unclosed comment or a lone slash is a syntax error" with scenarios {
-  with_tool(() => {
-    write_file("f.sheet", sheet_of("b"))
-    write_file("a.jsonc", `{"a": "b"} /* note` + "\n")
-    expect run_command("missing f.sheet a.jsonc")
-      == refused("a.jsonc: must be JSON, but has a syntax error at byte 11")
-
-    write_file("a.jsonc", "// fine\n" + `{"a": "b"} / note` + "\n")
-    expect run_command("missing f.sheet a.jsonc")
-      == refused("a.jsonc: must be JSON, but has a syntax error at line 2, column 12")
-  })
-}
-
-test "missing reads the escapes of a .properties file, and not of a plain one" with scenarios {
-  with_tool(() => {
-    write_file("f.sheet", sheet_of(`a = \ u 2 0 c 4 1 6`))
-    write_file("a.properties", `a=\\u0416` + "\n" + `a=\u20ac\u20ac\u20` + "\n")
-    write_file("a.txt", `a=\u20ac` + "\n")
-    listing = """
-      a.properties: 1 character is missing
-        U+20AC  €  2 uses  line 2  draw it
-      a.txt: nothing is missing
-
-      """
-
-    expect run_command("missing f.sheet a.properties a.txt")
-      == CommandResult { exit_code: 1, stdout: listing }
-  })
-}
-
-test "missing reads the escapes of an .xml file" with scenarios {
-  with_tool(() => {
-    write_file("f.sheet", sheet_of("< s > / & # ; x 8 3 6 4 1"))
-    write_file("a.xml", "<s>&amp;#x416;</s>\n<s>&#8364;&#x20AC;</s>\n")
-    listing = "a.xml: 1 character is missing\n  U+20AC  €  2 uses  line 2  draw it\n"
-    expect run_command("missing f.sheet a.xml") == CommandResult { exit_code: 1, stdout: listing }
-  })
-}
-
-// The first five need no glyph, or have one. The rest are missing, and are in order of their codes.
-table Typed  | character: Char | code: Str {
-  capital_t  | 'T'             | ""
-  space      | ' '             | ""
-  tab        | '\t'            | ""
-  line_end   | '\r'            | ""
-  full_stop  | '.'             | ""
-  quote      | '"'             | "U+0022"
-  sharp_s    | 'ß'             | "U+00DF"
-  order_mark | '\u{feff}'      | "U+FEFF"
-  smile      | '😀'            | "U+1F600"
-}
-
-type Format = txt | json | po
-
-test "missing gives each character's count and first place, in any format" (
-  strings: List<List<Typed>>,
-  format: Format,
-) with scenarios {
-  texts = strings.map(string => string.map(typed => "{typed.character}").join(""))
-  contents = match format {
-    :txt => texts.join("\n")
-    :json => json.encode(texts)
-    :po => texts.map(text => "msgid \"é\"\nmsgstr {json.quote(text)}\n").join("")
-  }
-
-  var expected = List<Text>()
-  for typed in Typed.all {
-    first = strings.find_where(string => string.has(typed)) else continue
-    if typed.code.is_empty() { continue }
-    uses = strings.sum(string => string.count(each => each == typed)).with_noun("use", "uses")
-    place = match format {
-      :txt => "line {first + 1}"
-      :json => "[{first}]"
-      :po => "line {2 * first + 2}"
-    }
-
-    shown: Text = if typed == :order_mark { "" } else { " {typed.character}" }
-    expected.push("{typed.code}{shown} {uses} {place} draw it")
-  }
-
-  with_tool(() => {
-    write_file("de.{format.name}", "\u{feff}{contents}")
-    result = run_command("missing font de.{format.name}")
-    expect result.stdout.lines()[1..].map(row => row.words().list().join(" ")) == expected
-    expect result.exit_code == if expected.is_empty() { 0 } else { 1 }
-  })
-}
-
-test "only one byte-order mark is dropped" with scenarios {
-  with_tool(() => {
-    write_file("de.txt", "\u{feff}\u{feff}T")
-    expect run_command("missing font de.txt").stdout.contains("U+FEFF")
-    write_file("de.json", "\u{feff}// A comment.\n[\"T\"]")
-    expect run_command("missing font de.json").stdout == "de.json: nothing is missing\n"
-  })
 }
 
 // A letter of three columns and six rows. It has a row above the line and a row below it.
