@@ -42,7 +42,7 @@ test "with digits, a preview gives each digit one advance and closes up none" wi
   })
 }
 
-test "without digits, they're spaced like any other letter" with scenarios {
+test "without the setting, digits are spaced like any other letter" with scenarios {
   picture = """
     7.10
     ###..#.###

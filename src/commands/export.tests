@@ -110,7 +110,7 @@ test "glyphs with the same picture share a spot, at any height" with scenarios {
   })
 }
 
-test "a picture that doesn't fit starts a row, or else a page" with scenarios {
+test "a picture that doesn't fit in its row starts a new row, or else a new page" with scenarios {
   letters = """
     ascent 3
     descent 0
@@ -211,7 +211,7 @@ test "a glyph that's too large for a page is refused" with scenarios {
   })
 }
 
-test "export takes just the names and sizes that it should" with scenarios {
+test "export takes a size from 4 to 4096 and a plain name, and refuses any other" with scenarios {
   with_tool(() => {
     write_file("f.sheet", sheet_of("a"))
     for option in ["--size 4", "--size 4096", "--name azAZ09-_", "--name 7", "--name=-"] {

@@ -31,7 +31,7 @@ test "the description doesn't replace another font's sheet through a link" with 
   })
 }
 
-test "nor does it replace a sheet that's a link itself" with scenarios {
+test "the description doesn't replace a sheet that's a link itself" with scenarios {
   with_tool(() => {
     write_file("other/latin.v2", sheet)
     make_chain("other", ["latin.sheet", "latin.v2"])
@@ -160,7 +160,7 @@ test "an export is refused wherever a sheet is in a chain of links, and only the
   })
 }
 
-test "so is a folder that has one" with scenarios {
+test "an export is refused if a folder has the name of one of its files" with scenarios {
   file = each(exported_files)
   with_export(() => {
     io.remove(system.any_path("game/{file}"))
@@ -181,7 +181,8 @@ test "links that form a loop are refused" with scenarios {
   })
 }
 
-test "any other link is replaced, even one to another of the export's files" with scenarios {
+test "an export replaces a link that leads to no sheet, even one to another of its files"
+    with scenarios {
   (file, target) = (each(exported_files), each(exported_files + ["notes.txt", "gone"]))
   if file == target { return }
   with_export(() => {

@@ -84,7 +84,7 @@ test "missing reads .arb and .jsonc files as JSON" with scenarios {
   })
 }
 
-test "an unclosed comment or a lone slash is a syntax error" with scenarios {
+test "in JSON, an unclosed comment or a lone slash is a syntax error" with scenarios {
   with_tool(() => {
     write_file("f.sheet", sheet_of("b"))
     write_file("a.jsonc", `{"a": "b"} /* note` + "\n")
@@ -123,7 +123,7 @@ test "missing reads the escapes of an .xml file" with scenarios {
   })
 }
 
-test "only one byte-order mark is dropped" with scenarios {
+test "missing drops just one byte-order mark from a file" with scenarios {
   with_tool(() => {
     write_file("de.txt", "\u{feff}\u{feff}T")
     expect run_command("missing font de.txt").stdout.contains("U+FEFF")

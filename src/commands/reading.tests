@@ -21,7 +21,7 @@ test "a subfolder is left out, even if it's named like a sheet" with scenarios {
   })
 }
 
-test "a folder's B.SHEET is read too" with scenarios {
+test "a folder's sheet is read though its ending is in capitals" with scenarios {
   with_tool(() => {
     write_file("f/a.sheet", sheet_of("a"))
     write_file("f/B.SHEET", "letters x\n# <\n")
