@@ -38,6 +38,37 @@ test "a letter that exceeds the line height is reported, and written whole" with
   })
 }
 
+test "a sheet that's saved on Windows builds, with its gap, its tuck and its warning"
+    with scenarios {
+  letters = """
+    ascent 3
+    descent 0
+    gap 2
+    tuck 1
+    letters T ,
+    ##### ..
+    ..#.. ..
+    ..#.. .# <
+    ..... #.
+
+    """
+
+  built = """
+    \{"line_height":3,"ascent":3,"descent":0,"glyphs":[
+    \{"char":",","code":44,"advance":4,"top":1,"rows":[".#","#."],"kerning":\{"T":-1}},
+    \{"char":"T","code":84,"advance":7,"top":3,"rows":["#####","..#..","..#.."],"kerning":\{",":-1}}
+    ]}
+
+    """
+
+  with_tool(() => {
+    write_file("f.sheet", "\u{feff}" + letters.replace("\n", "\r\n"))
+    warning = "f.sheet:5: , exceeds the line height: 1 row below\n"
+    expect run_command("build f.sheet")
+      == CommandResult { exit_code: 1, stdout: built, stderr: warning }
+  })
+}
+
 test "a mistake in a sheet leaves the last description alone" with scenarios {
   with_tool(() => {
     write_file("font.json", "old")

@@ -188,6 +188,14 @@ test "a font is refused if digits would make letters touch, and nothing is writt
   })
 }
 
+test "a font is refused if its only digit would run into itself" with scenarios {
+  with_tool(() => {
+    write_file("f.sheet", "ascent 2\ndescent 0\ndigits 3\nletters 7\n###\n..# <\n")
+    expect run_command("build f.sheet")
+      == refused("f.sheet:3: digits has to be at least 4, or 7 would run into the 7 after it")
+  })
+}
+
 test "the box for a missing digit is spaced like any other box" with scenarios {
   lacking = each("5", "?")
   picture = """

@@ -5,7 +5,7 @@ import io
 import system
 import server/scenarios { CommandResult, read_file, read_file_bytes, run_command, write_file }
 import ../main {
-  contents_of, described, export_two_pages, exported_files, make_chain, refused, sheet,
+  contents_of, described, export_two_pages, exported_files, make_chain, refused, sheet, sheet_of,
   two_page_sheet, with_export, with_tool,
 }
 
@@ -18,6 +18,15 @@ test "the description never replaces a sheet" with scenarios {
     expect run_command("build a.txt -o font/a.sheet")
       == refused("font/a.sheet: --out can't be a sheet")
     expect read_file("a.txt") == sheet and read_file("font/a.sheet") == sheet
+  })
+}
+
+test "a build doesn't create a file that's named like a sheet" with scenarios {
+  with_tool(() => {
+    write_file("f.sheet", sheet_of("a"))
+    earlier = contents_of(".")
+    expect run_command("build f.sheet -o New.SHEET") == refused("New.SHEET: --out can't be a sheet")
+    expect contents_of(".") == earlier
   })
 }
 
@@ -168,6 +177,16 @@ test "an export is refused if a folder has the name of one of its files" with sc
     earlier = contents_of("game")
     expect export_two_pages() == refused("game/{file}: it's a folder")
     expect contents_of("game") == earlier
+  })
+}
+
+test "a first export writes no .fnt if a folder is in the place of its page" with scenarios {
+  with_tool(() => {
+    write_file("f.sheet", sheet_of("a"))
+    write_file("game/font_0.png/keep.txt", "x\n")
+    earlier = [".", "game", "game/font_0.png"].map(folder => contents_of(folder))
+    expect run_command("export f.sheet -o game") == refused("game/font_0.png: it's a folder")
+    expect [".", "game", "game/font_0.png"].map(folder => contents_of(folder)) == earlier
   })
 }
 

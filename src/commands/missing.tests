@@ -30,6 +30,15 @@ test "missing lists what each translation lacks, and how to add it" with scenari
   })
 }
 
+test "missing prints no list if a later file can't be read" with scenarios {
+  with_tool(() => {
+    write_file("f.sheet", sheet_of("a"))
+    write_file("a.txt", "ab\n")
+    expect run_command("missing f.sheet a.txt gone.txt")
+      == refused("gone.txt: no such file or folder")
+  })
+}
+
 test "missing advises NFC for the separate accents of kana and Arabic, but not for any mark"
     with scenarios {
   listing = """
@@ -64,6 +73,38 @@ test "missing reads JSON and PO files" with scenarios {
       "  U+00DF  ß  1 use  menu[0]  draw it",
       "de.po: nothing is missing",
     ]
+  })
+}
+
+test "missing gives the line of each string in a PO file's msgstr" with scenarios {
+  catalog = """
+    msgid ""
+    msgstr "Language: cs\\n"
+
+    # A note.
+    msgid "Yes"
+    msgstr ""
+    "éě"
+    "óé\\n"
+
+    msgid "No"
+    msgstr ""
+
+    """
+
+  listing = """
+    cs.po: 3 characters are missing
+      U+00E9  é  2 uses  line 7  compose é
+      U+00F3  ó  1 use   line 8  to compose it, it needs a free top anchor on o
+      U+011B  ě  1 use   line 7  to compose it, it needs the accent caron
+
+    """
+
+  with_tool(() => {
+    letters = "ascent 4\ndescent 0\nletters e o\nt .\n# # <\n"
+    write_file("f.sheet", letters + "\naccents top acute\n#\n+\n")
+    write_file("cs.po", catalog)
+    expect run_command("missing f.sheet cs.po") == CommandResult { exit_code: 1, stdout: listing }
   })
 }
 

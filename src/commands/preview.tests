@@ -39,6 +39,17 @@ test "preview breaks lines at spaces, and never inside a word" with scenarios {
   })
 }
 
+test "a sample's run of spaces counts as one, and its lines break like a sentence's"
+    with scenarios {
+  with_tool(() => {
+    letters = "ascent 2\ndescent 0\nletters l space\n# .\n# . <\n"
+    write_file("f/a.sheet", letters + "\nsample l    l llll\n")
+    for other in [".b.sheet", "old/c.sheet", "notes.txt"] { write_file("f/{other}", "junk\n") }
+    picture = "l l\n#...#\n#...# <\n\nllll\n#.#.#.#\n#.#.#.# <\n\n"
+    expect run_command("preview f --width 5") == CommandResult { stdout: picture }
+  })
+}
+
 test "preview shows a tall letter whole, and a box for a missing one" with scenarios {
   with_tool(() => {
     write_file("font/b.sheet", "letters |\n#\n#\n#\n#\n# <\n#\n#")
@@ -49,5 +60,16 @@ test "preview shows a tall letter whole, and a box for a missing one" with scena
       "font/b.sheet:1: | exceeds the line height: 1 row above and 1 row below",
       "font: the font lacks ?",
     ]
+  })
+}
+
+test "preview draws the box for a missing letter in blocks too" with scenarios {
+  with_tool(() => {
+    write_file("f.sheet", "ascent 3\ndescent 0\nletters T\n###\n.#.\n.#. <\n")
+    expect run_command("preview f.sheet --blocks 'T?'") == CommandResult {
+      exit_code: 1,
+      stdout: "T?\n▀█▀ █▀█\n ▀  ▀▀▀\n\n",
+      stderr: "f.sheet: the font lacks ?\n",
+    }
   })
 }
