@@ -2,7 +2,8 @@
 import cli
 import io
 import system
-import ./atlas { Atlas }
+import ./atlas
+import ./atlas_files
 import ./bmfont
 import ./coverage
 import ./description
@@ -10,7 +11,6 @@ import ./font { Font }
 import ./inputs
 import ./labels
 import ./links { Chain }
-import ./png
 import ./preview
 import ./problem { Problem, Rejected, rejected }
 import ./translations
@@ -53,7 +53,7 @@ Preview is cli.Cli { width as "-w --width PIXELS", blocks as "-b --blocks" }
 
 // There are two ways to change a file. Each is taken only when the whole font has compiled, and the
 // file has been found not to be one of that font's sheets.
-claim never uses files except [files.read, io.save_or_print, save_atlas]
+claim never uses files except [files.read, io.save_or_print, atlas_files.save]
 
 claim before io.save_or_print(out, _) {
   any inputs.read_font(font_path) returned _ {
@@ -61,7 +61,7 @@ claim before io.save_or_print(out, _) {
   }
 }
 
-claim before save_atlas(folder, _, packed, name) {
+claim before atlas_files.save(folder, _, packed, name) {
   any inputs.read_font(font_path) returned _ {
     is_checked(font_path, folder, bmfont.fnt_file(name)) and every page in 0..packed.page_count {
       is_checked(font_path, folder, bmfont.page_file(name, page))
@@ -126,7 +126,7 @@ fn export(font_path: Path, options: Export) -> Bool {
   warnings = font.warnings()
   report(warnings)
   if out is some(folder) {
-    save_atlas(folder, font, packed, options.name)
+    atlas_files.save(folder, font, packed, options.name)
   } else {
     io.with_stdout(add => bmfont.write(font, packed, options.name, add))
   }
@@ -152,66 +152,6 @@ fn check_export_file(font_path: Path, folder: Path, name: Str) {
   is_folder = links.leads_to_folder(path)
   refuse_to_overwrite_sheets(font_path, path, chain, "an exported file")
   if is_folder { fail io.error(path, :is_folder) }
-}
-
-spec fn is_page_file(file: Str, packed: Atlas, name: bmfont.Name) -> Bool {
-  any page in 0..packed.page_count { file == bmfont.page_file(name, page) }
-}
-
-// Whether the page's picture has been saved durably, under the name that the .fnt gives it.
-spec fn has_saved_page(packed: Atlas, name: bmfont.Name, page: Int) -> Bool {
-  any io.Folder.save(_, file, bytes, _, durable) returned _ {
-    durable and file == bmfont.page_file(name, page) and any png.encode(grid) returned encoded {
-      bytes == encoded
-        and any Atlas.pixels(from, number) returned drawn {
-          identical(from, packed) and number == page and grid == drawn
-        }
-    }
-  }
-}
-
-// The .fnt is removed first and saved last, and each step is durable before the next begins. So
-// whenever there's a .fnt, its pages are there too.
-fn save_atlas(out: Path, source: Font, packed: Atlas, name: bmfont.Name) {
-  claim never uses files except [
-    files.read,
-    io.Folder.open_or_create,
-    io.Folder.lock,
-    io.Folder.remove,
-    io.Folder.save,
-    io.Folder.save_with,
-  ]
-  claim before io.Folder.open_or_create(path) { path == out }
-  claim before io.Folder.remove(_, file, _) {
-    io.Folder.lock returned _
-      and (file == bmfont.fnt_file(name) or is_page_file(file, packed, name))
-  }
-
-  // No page changes while there's a .fnt.
-  claim before io.Folder.save(_, file, _, _, _) {
-    is_page_file(file, packed, name)
-      and not io.Folder.save_with called
-      and any io.Folder.remove(_, removed, durable) returned _ {
-        durable and removed == bmfont.fnt_file(name)
-      }
-  }
-
-  claim before io.Folder.save_with(_, file, _, _, _) {
-    file == bmfont.fnt_file(name)
-      and every page in 0..packed.page_count { has_saved_page(packed, name, page) }
-  }
-
-  folder = io.Folder.open_or_create(out)
-  _lock = folder.lock()
-  folder.remove(bmfont.fnt_file(name))
-  for page in 0..packed.page_count {
-    // A link is replaced and not followed, since it could lead to another page.
-    file = bmfont.page_file(name, page)
-    if folder.stat(file)?.kind == :link { folder.remove(file) }
-    folder.save(file, png.encode(packed.pixels(page)))
-  }
-
-  folder.save_with(bmfont.fnt_file(name), add => bmfont.write(source, packed, name, add))
 }
 
 spec fn is_other_file(sheet: Path, out: Path) -> Bool {
