@@ -9,7 +9,6 @@ import ./coverage
 import ./description
 import ./font { Font }
 import ./inputs
-import ./labels
 import ./links { Chain }
 import ./preview
 import ./problem { Problem, Rejected, rejected }
@@ -189,18 +188,10 @@ fn show_preview(font_path: Path, given: [Text], options: Preview) -> Bool {
   }
 
   style: preview.Style = if options.blocks { :blocks } else { :dots }
-  var lacking = Set<Char>()
-  io.with_stdout(
-    add => for line in sentences.join("\n").replace("\t", " ").lines() {
-      lacking.extend(line.char_list().filter(character => not font.glyphs.has(character)))
-      add(preview.sentence(font, line, options.width, style))
-    }
-  )
+  lines = preview.lines_of(sentences)
+  io.with_stdout(add => for line in lines { add(preview.draw(font, line, options.width, style)) })
 
-  warnings = font.warnings() + lacking.map(character => {
-    Problem { place: "{font_path}", message: "the font lacks {labels.show(character)}" }
-  })
-
+  warnings = font.warnings() + preview.warnings("{font_path}", font, lines)
   report(warnings)
   warnings.is_empty()
 }

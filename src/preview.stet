@@ -3,13 +3,32 @@ import printf
 import ./drawing { Drawing, Point }
 import ./font { Font }
 import ./glyph { Glyph, has_ink }
+import ./labels
+import ./problem { Problem }
 import ./spacing { is_clear, least_advance, touches }
 
 // With `blocks`, a character holds two rows of pixels, which makes them about square.
 pub type Style = dots | blocks
 
-// Draws each line of the sentence below its text. Lines break at spaces, to fit in `max_width`.
-pub fn sentence(source: Font, text: Str, max_width: Int, style: Style) -> Text {
+// Each sentence starts a line, and so does a line break in one. A tab is drawn as a space.
+pub fn lines_of(sentences: [Text]) -> List<Text> {
+  sentences.join("\n").replace("\t", " ").lines().map(line => "{line}")
+}
+
+// One for each character that's drawn as a box, in order of first use.
+pub fn warnings(font_name: Str, source: Font, lines: [Text]) -> List<Problem> {
+  var lacking = Set<Char>()
+  for line in lines {
+    lacking.extend(line.char_list().filter(character => not source.glyphs.has(character)))
+  }
+
+  lacking.map(character => {
+    Problem { place: font_name, message: "the font lacks {labels.show(character)}" }
+  })
+}
+
+// Draws a line below its text. It's broken at spaces, to fit in `max_width`.
+pub fn draw(source: Font, text: Str, max_width: Int, style: Style) -> Text {
   characters = text.char_list()
   stand_in = empty_box(source.ascent)
   letters = characters.map(character => source.glyphs.get(character)?.value else stand_in)
