@@ -17,17 +17,6 @@ pub fn read_text(path: Path) -> Text {
   fail rejected("{path}", "this isn't UTF-8 text")
 }
 
-// Whether the file has any line of a sheet, even if it has mistakes or isn't UTF-8.
-pub fn holds_sheet(path: Path) -> Bool {
-  if io.stat(path)?.kind != :file { return false }
-  var has_line = false
-  io.reader(path).each_line(line => {
-    if sheets.is_statement_or_comment(line.utf8_lossy()) { has_line = true }
-  })
-
-  has_line
-}
-
 // A font is one sheet, or a folder of them.
 pub fn sheet_paths(path: Path) -> List<Path> {
   if not links.leads_to_folder(path) { return [path] }

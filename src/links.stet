@@ -6,9 +6,13 @@ import io
 import system
 import ./problem { Rejected, rejected }
 
-// The names that a file is reached by: the first, and then each link's target. Unless `is_whole`,
-// there may be others that couldn't be read.
-pub data Chain { names: List<Text>, is_whole: Bool }
+// The names that a file is reached by from `start`: its own, and then each link's target. Unless
+// `is_whole`, there may be others that couldn't be read.
+pub type Chain {
+  pub readonly start: Path,
+  pub readonly names: List<Text>,
+  pub readonly is_whole: Bool,
+}
 
 // Where a link in a folder goes, as far as can be told from inside that folder.
 type Course =
@@ -36,14 +40,16 @@ fn steps(path: Str) -> List<Text> {
 
 // The chain from a path on the command line. Only its first link and its end can be seen.
 pub fn from_argument(path: Path) -> Chain {
+  claim if succeeds { result.start == path }
+
   name = path.display()
   end = end_of(path) else name
 
   // A save follows no link here. One such as /dev/fd/3 is written directly, and can't be read.
-  if end == name { return Chain { names: [name], is_whole: true } }
+  if end == name { return Chain { start: path, names: [name], is_whole: true } }
   target = target_of(path)
   folder = if target.starts_with("/") { "" } else { name[..(name.find_last('/') else -1) + 1] }
-  Chain { names: [name, target, end], is_whole: steps(folder + target) == steps(end) }
+  Chain { start: path, names: [name, target, end], is_whole: steps(folder + target) == steps(end) }
 }
 
 fn leaves_folder(link: Path) -> Rejected { rejected("{link}", "this link leaves its folder") }
@@ -79,17 +85,27 @@ pub fn is_subfolder(folder: Path, name: Str) -> Bool {
   leads_to_folder(entry)
 }
 
+// An export follows links only to see where they lead. The limits refuse one that leaves the
+// folder.
+pub fn export_path(folder: Path, name: Str) -> Path {
+  path: Path = "{folder}/{name}"
+  path.any_links()
+}
+
 // The chain from an entry of an export's folder. Its link may leave only to come back.
 pub fn from_entry(folder: Path, name: Str) -> Chain {
+  claim if succeeds { result.start == export_path(folder, name) }
+
   entry: Path = "{folder}/{name}"
-  if not is_link(entry) { return Chain { names: [name], is_whole: true } }
+  start = export_path(folder, name)
+  if not is_link(entry) { return Chain { start, names: [name], is_whole: true } }
   (names, course) = walk(folder, name) catch e { fail io.error(entry, e.reason) }
   if course == :leaves { fail leaves_folder(entry) }
-  if course is :elsewhere(_) and end_of(entry.any_links()) is some(end) {
-    return Chain { names: names + [end], is_whole: steps(end).last() == names.last() }
+  if course is :elsewhere(_) and end_of(start) is some(end) {
+    return Chain { start, names: names + [end], is_whole: steps(end).last() == names.last() }
   }
 
-  Chain { names, is_whole: true }
+  Chain { start, names, is_whole: true }
 }
 
 // Returns the names in an entry's chain, and its course. It goes a step at a time, as the system

@@ -8,8 +8,8 @@ import ./bmfont
 import ./coverage
 import ./description
 import ./font { Font }
+import ./guard
 import ./inputs
-import ./links { Chain }
 import ./preview
 import ./problem { Problem, Rejected, rejected }
 import ./translations
@@ -56,7 +56,7 @@ claim never uses files except [files.read, io.save_or_print, atlas_files.save]
 
 claim before io.save_or_print(out, _) {
   any inputs.read_font(font_path) returned _ {
-    if out is some(path) { refuse_to_overwrite_sheets(font_path, path, _, _) returned _ }
+    if out is some(path) { guard.check_description_file(font_path, path) returned _ }
   }
 }
 
@@ -69,7 +69,7 @@ claim before atlas_files.save(folder, _, packed, name) {
 }
 
 spec fn is_checked(font_path: Path, folder: Path, file: Str) -> Bool {
-  any check_export_file(from, into, name) returned _ {
+  any guard.check_export_file(from, into, name) returned _ {
     from == font_path and into == folder and name == file
   }
 }
@@ -98,10 +98,7 @@ fn build(font_path: Path, out: Path?) -> Bool {
     }
   }
 
-  if out is some(path) {
-    refuse_to_overwrite_sheets(font_path, path, links.from_argument(path), "--out")
-  }
-
+  if out is some(path) { guard.check_description_file(font_path, path) }
   font = inputs.read_font(font_path)
   warnings = font.warnings()
   report(warnings)
@@ -116,9 +113,9 @@ fn export(font_path: Path, options: Export) -> Bool {
   packed = atlas.pack(font, options.size)
   out = options.out?.path()
   if out is some(folder) {
-    check_export_file(font_path, folder, bmfont.fnt_file(options.name))
+    guard.check_export_file(font_path, folder, bmfont.fnt_file(options.name))
     for page in 0..packed.page_count {
-      check_export_file(font_path, folder, bmfont.page_file(options.name, page))
+      guard.check_export_file(font_path, folder, bmfont.page_file(options.name, page))
     }
   }
 
@@ -131,51 +128,6 @@ fn export(font_path: Path, options: Export) -> Bool {
   }
 
   warnings.is_empty()
-}
-
-// Links are followed only to see where they lead. The limits refuse one that leaves the folder.
-fn export_path(folder: Path, name: Str) -> Path {
-  path: Path = "{folder}/{name}"
-  path.any_links()
-}
-
-fn check_export_file(font_path: Path, folder: Path, name: Str) {
-  claim if succeeds {
-    any refuse_to_overwrite_sheets(from, checked, _, _) returned _ {
-      from == font_path and checked == export_path(folder, name)
-    }
-  }
-
-  path = export_path(folder, name)
-  chain = links.from_entry(folder, name)
-  is_folder = links.leads_to_folder(path)
-  refuse_to_overwrite_sheets(font_path, path, chain, "an exported file")
-  if is_folder { fail io.error(path, :is_folder) }
-}
-
-spec fn is_other_file(sheet: Path, out: Path) -> Bool {
-  any io.is_same_file(a, b) returned is_same { a == sheet and b == out and not is_same }
-}
-
-// `chain` is the one that starts at `out`, and `subject` is what the refusal calls the file.
-fn refuse_to_overwrite_sheets(font_path: Path, out: Path, chain: Chain, subject: Str) {
-  claim if succeeds {
-    any inputs.sheet_paths(from) returned listed {
-      from == font_path and every path in listed { is_other_file(path, out) }
-    }
-  }
-
-  refusal = rejected("{out}", "{subject} can't be a sheet")
-  if chain.names.any(name => inputs.is_sheet_name(name)) { fail refusal }
-
-  // A name that couldn't be read may be a sheet's, so go by what the file holds.
-  if not chain.is_whole and inputs.holds_sheet(out) { fail refusal }
-  sheets = inputs.sheet_paths(font_path)
-  for at, sheet in sheets {
-    invariant every earlier in sheets[..at] { is_other_file(earlier, out) }
-
-    if io.is_same_file(sheet, out) { fail refusal }
-  }
 }
 
 fn show_preview(font_path: Path, given: [Text], options: Preview) -> Bool {
