@@ -16,10 +16,11 @@ pub fn check_description_file(font_path: Path, out: Path) {
 pub fn check_export_file(font_path: Path, folder: Path, name: Str) {
   claim if succeeds { spares_sheets(font_path, links.export_path(folder, name)) }
 
-  chain = links.from_entry(folder, name)
-  is_folder = links.leads_to_folder(chain.start)
+  chain = links.from_export_or_refuse(folder, name)
   refuse_sheets(font_path, chain, "an exported file")
-  if is_folder { fail io.error(chain.start, :is_folder) }
+
+  // A folder can't be replaced, and the save would find that out only after removing the .fnt.
+  if io.stat(chain.start)?.kind == :folder { fail io.error(chain.start, :is_folder) }
 }
 
 // `subject` is what the refusal calls the file.

@@ -17,13 +17,13 @@ pub fn read_text(path: Path) -> Text {
   fail rejected("{path}", "this isn't UTF-8 text")
 }
 
-// A font is one sheet, or a folder of them.
+// A font is one sheet, or a folder of them. A link that leaves that folder is refused.
 pub fn sheet_paths(path: Path) -> List<Path> {
-  if not links.leads_to_folder(path) { return [path] }
+  if links.follow_or_refuse(path) != :folder { return [path] }
   var paths = List<Path>()
   for name in io.list_names(path) {
     if not is_sheet_name(name) or name.starts_with(".") { continue }
-    if not links.is_subfolder(path, name) { paths.push("{path}/{name}") }
+    if links.follow_sheet_or_refuse(path, name) != :folder { paths.push("{path}/{name}") }
   }
 
   if paths.is_empty() {

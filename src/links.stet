@@ -1,9 +1,9 @@
 // Finds where symbolic links lead. The limits in package.stet deny a look at anything that isn't on
 // the command line or in a folder that is, and print a paragraph that's meant for programmers. So a
-// link is read before it's followed.
+// link is read before it's followed, and one that leaves its folder is refused in plain words.
 import file_details
 import io
-import system
+import system { FileKind }
 import ./problem { Rejected, rejected }
 
 // The names that a file is reached by from `start`: its own, and then each link's target. Unless
@@ -12,30 +12,6 @@ pub type Chain {
   pub readonly start: Path,
   pub readonly names: List<Text>,
   pub readonly is_whole: Bool,
-}
-
-// Where a link in a folder goes, as far as can be told from inside that folder.
-type Course =
-  | stays
-  | comes_back  // It leaves by `..`, and returns by the folder's own name.
-  | leaves
-  | elsewhere(List<Text>)  // An absolute path, which may lead back in by links outside.
-
-// No system follows this many, so a chain that has more is taken for a loop.
-const max_links = 256
-
-fn is_link(path: Path) -> Bool { io.stat_no_follow(path)?.kind == :link }
-
-fn target_of(link: Path) -> Text { system.decode_file_name(file_details.link_target(link)) }
-
-// The file that a save would replace, or none if it wouldn't follow the link to one, as with a link
-// to standard output.
-fn end_of(link: Path) -> Text? {
-  file_details.resolve_link(link).display() catch io.Error { reason: :denied, .. } { return none }
-}
-
-fn steps(path: Str) -> List<Text> {
-  path.split('/').filter(step => step != "" and step != ".").map(step => "{step}")
 }
 
 // The chain from a path on the command line. Only its first link and its end can be seen.
@@ -49,13 +25,49 @@ pub fn from_argument(path: Path) -> Chain {
   if end == name { return Chain { start: path, names: [name], is_whole: true } }
   target = target_of(path)
   folder = if target.starts_with("/") { "" } else { name[..(name.find_last('/') else -1) + 1] }
-  Chain { start: path, names: [name, target, end], is_whole: steps(folder + target) == steps(end) }
+  is_whole = steps(folder + target) == steps(end)
+  Chain { start: path, names: [name, target, end], is_whole }
 }
 
-fn leaves_folder(link: Path) -> Rejected { rejected("{link}", "this link leaves its folder") }
+// An export follows a link only to see where it leads. The limits deny one that leaves the folder.
+pub fn export_path(folder: Path, name: Str) -> Path {
+  path: Path = "{folder}/{name}"
+  path.any_links()
+}
 
-// Whether the path leads to a folder. A link that's only now found to leave its own is refused.
-pub fn leads_to_folder(path: Path) -> Bool {
+// The chain from a file that an export would write. A link that leaves the folder is refused, so
+// the caller can follow the chain's start without being denied.
+pub fn from_export_or_refuse(folder: Path, name: Str) -> Chain {
+  claim if succeeds { result.start == export_path(folder, name) }
+
+  start = export_path(folder, name)
+  if not is_link("{folder}/{name}") { return Chain { start, names: [name], is_whole: true } }
+  route = walk_or_refuse(folder, name, :exported_file)
+  var chain = Chain { start, names: route.names, is_whole: true }
+
+  // Links outside the folder weren't read, so the chain may end at a name that the walk didn't see.
+  if route.course is :absolute | :absolute_by_name and end_of(start) is some(end) {
+    chain.is_whole = steps(end).last() == chain.names.last()
+    chain.names.push(end)
+  }
+
+  _ = follow_or_refuse(start)
+  chain
+}
+
+// Follows an entry of a font's folder, and returns the kind of what's there. A link that leaves the
+// folder is refused.
+pub fn follow_sheet_or_refuse(folder: Path, name: Str) -> FileKind? {
+  entry: Path = "{folder}/{name}"
+  kind = io.stat_no_follow(entry)?.kind
+  if kind != :link { return kind }
+  _ = walk_or_refuse(folder, name, :sheet)
+  follow_or_refuse(entry)
+}
+
+// Follows the path, and returns the kind of what's there. If the limits deny that, a link has only
+// now been found to leave its folder, and is refused.
+pub fn follow_or_refuse(path: Path) -> FileKind? {
   FileInfo.forget_causes()
   found = io.stat(path) catch e {
     // A denial that has a cause came from the system, and is about permissions.
@@ -64,63 +76,52 @@ pub fn leads_to_folder(path: Path) -> Bool {
     fail e
   }
 
-  found?.kind == :folder
+  found?.kind
 }
 
-// The same, for an entry of a font's folder. Its link may not leave, even to come back.
-pub fn is_subfolder(folder: Path, name: Str) -> Bool {
+// What a link in a folder stands in the place of.
+type Role = sheet | exported_file
+
+// Where a link in a folder goes, as far as can be told from inside that folder.
+type Course =
+  | stays
+  | comes_back        // It leaves by `..`, and returns by the folder's real name.
+  | leaves            // It leaves by `..`, and doesn't.
+  | absolute          // It ends outside by an absolute path, but links there may lead back in.
+  | absolute_by_name  // The same, and the path has the name that the command line gives the folder.
+
+// Whether a link may be followed. An absolute one can still turn out to leave.
+table may_follow(role: Role, course: Course) -> Bool {
+  _              | :stays or :absolute_by_name => true
+  _              | :leaves                     => false
+  :exported_file | :comes_back or :absolute    => true
+  :sheet         | :comes_back or :absolute    => false
+}
+
+data Route { names: List<Text>, course: Course }
+
+fn walk_or_refuse(folder: Path, name: Str, role: Role) -> Route {
   entry: Path = "{folder}/{name}"
-  kind = io.stat_no_follow(entry)?.kind
-  if kind != :link { return kind == :folder }
-  (_, course) = walk(folder, name) catch e { fail io.error(entry, e.reason) }
-  may_stay = match course {
-    :stays => true
-    :comes_back | :leaves => false
-
-    // It may spell the folder as the command line does, and that may be by a link.
-    :elsewhere(place) => steps(folder.display()).last() is some(own) and place.has(own)
-  }
-
-  if not may_stay { fail leaves_folder(entry) }
-  leads_to_folder(entry)
+  route = walk(folder, name) catch e { fail io.error(entry, e.reason) }
+  if not may_follow(role, route.course) { fail leaves_folder(entry) }
+  route
 }
 
-// An export follows links only to see where they lead. The limits refuse one that leaves the
-// folder.
-pub fn export_path(folder: Path, name: Str) -> Path {
-  path: Path = "{folder}/{name}"
-  path.any_links()
-}
+// The two ways out of a folder are `..` at its top, and a link whose target is an absolute path.
+type Exit = by_parent | by_root
 
-// The chain from an entry of an export's folder. Its link may leave only to come back.
-pub fn from_entry(folder: Path, name: Str) -> Chain {
-  claim if succeeds { result.start == export_path(folder, name) }
+// No system follows this many, so a chain that has more is taken for a loop.
+const max_links = 256
 
-  entry: Path = "{folder}/{name}"
-  start = export_path(folder, name)
-  if not is_link(entry) { return Chain { start, names: [name], is_whole: true } }
-  (names, course) = walk(folder, name) catch e { fail io.error(entry, e.reason) }
-  if course == :leaves { fail leaves_folder(entry) }
-  if course is :elsewhere(_) and end_of(start) is some(end) {
-    return Chain { start, names: names + [end], is_whole: steps(end).last() == names.last() }
-  }
-
-  Chain { start, names, is_whole: true }
-}
-
-// Returns the names in an entry's chain, and its course. It goes a step at a time, as the system
-// would, but takes no name outside the folder for a link.
-fn walk(folder: Path, name: Str) -> (List<Text>, Course) {
+// Goes from an entry of the folder a step at a time, as the system would, but takes no name outside
+// the folder for a link.
+fn walk(folder: Path, name: Str) -> Route {
   top = steps(io.real_path(folder))
-  var here = copy top, ahead: List<Text> = [name], names = List<Text>(), followed = 0
-  var has_climbed_out = false, is_absolute = false
+  var here = copy top, ahead: List<Text> = [name], followed = 0
+  var names = List<Text>(), exits = List<Exit>()
   while ahead.pop() is some(step) {
     if ahead.is_empty() { names.push(step) }
-    if step == ".." and here == top {
-      has_climbed_out = true
-      is_absolute = false
-    }
-
+    if step == ".." and here == top { exits.push(:by_parent) }
     if step == ".." { _ = here.pop() } else { here.push(step) }
     if not here.starts_with(top) { continue }
     path = folder.inside(here[top.size..].join("/")) else continue
@@ -129,14 +130,45 @@ fn walk(folder: Path, name: Str) -> (List<Text>, Course) {
     followed += 1
     if followed > max_links { fail io.error(path, :invalid) }
     target = target_of(path)
-    is_absolute = target.starts_with("/")
-    if is_absolute { here.clear() } else { _ = here.pop() }
+    if target.starts_with("/") {
+      exits.push(:by_root)
+      here.clear()
+    } else {
+      _ = here.pop()
+    }
+
     ahead += steps(target).reversed()
   }
 
-  if here.starts_with(top) {
-    return (names, if has_climbed_out { :comes_back } else { :stays })
+  Route { names, course: course_of(folder, top, here, exits) }
+}
+
+// The course of a walk that began at `top`, which is the folder's real path, and stopped at `end`.
+fn course_of(folder: Path, top: [Text], end: [Text], exits: [Exit]) -> Course {
+  if end.starts_with(top) {
+    return if exits.has(:by_parent) { :comes_back } else { :stays }
   }
 
-  (names, if is_absolute { :elsewhere(here) } else { :leaves })
+  // It came back from any earlier exit, so just the last one counts.
+  if exits.last() != :by_root { return :leaves }
+
+  // The command line may name the folder by a link, and then an absolute path can too.
+  has_name = steps(folder.display()).last() is some(own) and end.has(own)
+  if has_name { :absolute_by_name } else { :absolute }
+}
+
+fn leaves_folder(link: Path) -> Rejected { rejected("{link}", "this link leaves its folder") }
+
+fn is_link(path: Path) -> Bool { io.stat_no_follow(path)?.kind == :link }
+
+fn target_of(link: Path) -> Text { system.decode_file_name(file_details.link_target(link)) }
+
+// The file that a save would replace, or none if it wouldn't follow the link to one, as with a link
+// to standard output.
+fn end_of(link: Path) -> Text? {
+  file_details.resolve_link(link).display() catch io.Error { reason: :denied, .. } { return none }
+}
+
+fn steps(path: Str) -> List<Text> {
+  path.split('/').filter(step => step != "" and step != ".").map(step => "{step}")
 }
