@@ -3,8 +3,8 @@ import printf
 import unicode
 import ./font { Font }
 import ./labels
+import ./passage { Passage }
 import ./recipes
-import ./translations { Passage }
 
 pub data Lack { count: Int, first_place: Text }
 

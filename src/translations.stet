@@ -1,17 +1,14 @@
 // Finds the text that a player will see in a translation file.
-import json
-import scan
 import ./escapes { Syntax }
+import ./json_strings
+import ./passage { Passage, is_on_line, on_line }
 import ./problem { Rejected, rejected }
-
-// `place` says where in its file the text is.
-pub data Passage { place: Text, text: Text }
 
 // The file's name gives its format. One that isn't known is read as plain text.
 pub fn passages(file: Str, text: Str) -> List<Passage> {
   name = file.lower_ascii()
   if name.ends_with(".json") or name.ends_with(".jsonc") or name.ends_with(".arb") {
-    from_json(file, text)
+    json_strings.passages(file, text)
   } else if name.ends_with(".po") {
     from_po(file, text)
   } else if name.ends_with(".properties") {
@@ -21,12 +18,6 @@ pub fn passages(file: Str, text: Str) -> List<Passage> {
   } else {
     from_plain_text(text)
   }
-}
-
-fn on_line(index: Int, text: Str) -> Passage { Passage { place: "line {index + 1}", text } }
-
-spec fn is_on_line(passage: Passage, index: Int, text: Str) -> Bool {
-  passage.place == "line {index + 1}" and passage.text == text
 }
 
 fn from_plain_text(text: Str) -> List<Passage> {
@@ -43,100 +34,6 @@ fn from_escaped_text(text: Str, syntax: Syntax) -> List<Passage> {
   var found = from_plain_text(text)
   for edit passage in found { passage.text = syntax.unescape(passage.text) }
   found
-}
-
-const plain_json = json.Options { allow_duplicates: true }
-
-// Every string counts, apart from the keys.
-fn from_json(file: Str, text: Str) -> List<Passage> {
-  claim if json.is_valid_json_for_options(text, plain_json) {
-    source = json.text_to_parse(text, plain_json)
-    succeeds and texts(result) == strings_at(source, json.top_value_offset(source), 100)
-  }
-
-  // Comments are allowed only on a second try, since the parser isn't proved when it allows them.
-  document = json.parse_with(text, plain_json) catch _ {
-    json.parse_with(text, json.Options { ..plain_json, allow_comments: true }) catch e {
-      fail rejected(file, json_mistake(text, e))
-    }
-  }
-
-  var found = List<Passage>()
-  add_strings(edit found, document.root(), "")
-  found
-}
-
-// At a stray slash, the parser's message says that comments aren't allowed, even when they are. So
-// that's worded here like its other syntax errors.
-fn json_mistake(text: Str, mistake: json.Error) -> Text {
-  offset = mistake.offset else return mistake.public_message()
-  if text.get(offset) != '/' { return mistake.public_message() }
-  message = "must be JSON, but has a syntax error"
-  place = scan.position(text, offset)
-  if place.line > 1 {
-    return "{message} at line {place.line}, column {place.column}"
-  }
-
-  earlier = text[..offset].trim_prefix("\u{feff}")
-  "{message} at byte {earlier.size}"
-}
-
-// The strings in the JSON value at `at`, in order and without the keys, down to `depth` levels.
-spec fn strings_at(text: [u8], at: Int, depth: Int) -> [[u8]] {
-  decreases max(depth, 0)
-
-  if json.text_at(text, at) is some(string) { return [string] }
-  if depth <= 0 { return [] }
-  json.item_offsets(text, at).flat_map(item => strings_at(text, item, depth - 1))
-    + json.name_offsets(text, at)
-      .flat_map(name => strings_at(text, json.value_offset_of(text, name), depth - 1))
-}
-
-spec fn texts(found: [Passage]) -> [[u8]] { found.map(passage => passage.text.bytes) }
-
-fn add_strings(edit found: List<Passage>, node: json.Node, path: Str) {
-  claim if node.is_in_fully_parsed_doc() {
-    texts(found)
-      == texts(old found) + strings_at(node.document_text(), node.offset(), node.depth_left())
-  }
-
-  spec source = node.document_text()
-  spec depth = node.depth_left() - 1
-  match node.value() {
-    :text(text) => found.push(Passage { place: path, text })
-    :list(items) => for at, item in items.list() {
-      invariant if node.is_in_fully_parsed_doc() {
-        texts(found)
-          == texts(old found) + json.item_offsets(source, node.offset())[..at]
-            .flat_map(each => strings_at(source, each, depth))
-      }
-
-      add_strings(edit found, item, "{path}[{at}]")
-    }
-    :object(members) => {
-      spec names = json.name_offsets(source, node.offset())
-      spec var done = 0
-      for member in members {
-        invariant if node.is_in_fully_parsed_doc() {
-          0 <= done <= names.size
-            and _rest.remaining_offsets() == names[done..]
-            and texts(found)
-              == texts(old found) + names[..done].flat_map(
-                name => strings_at(source, json.value_offset_of(source, name), depth)
-              )
-        }
-
-        add_strings(
-          edit found,
-          member.value,
-          if path.is_empty() { member.name } else { "{path}.{member.name}" },
-        )
-        spec done += 1
-      }
-    }
-    :null | :bool(_) | :number(_) => {}
-    :missing | :raw => panic("the document was parsed whole")
-  }
 }
 
 type PoField = context | id | plural_id | translation
