@@ -21,33 +21,34 @@ pub fn passages(file: Str, text: Str) -> List<Passage> {
   }
 
   lines = text.lines()
-  var found = List<Passage>(), field: Field? = none, fields_seen = 0, is_header = true
+  var found = List<Passage>(), field: Field? = none, header = Header.not_begun
   for index, source in lines {
     spec seen = fields_in(lines, index)
 
-    invariant fields_seen == seen.size and field == seen.last()?.kind
-    invariant is_header
-      == (seen.is_empty()
-        or (seen[0] == FieldSeen { kind: :id, is_empty: true }
-          and (seen.size == 1 or (seen.size == 2 and field == :translation))))
+    invariant field == seen.last()?.kind and header == header_after(seen)
     invariant has_translations(found, lines, index)
     invariant every i in 0..index { is_comment(lines[i]) or string_on(lines[i]) is not none }
 
     if is_comment(source) { continue }
     line = Line.parse(source) else fail unreadable(file, index)
-    current = line.starts else field else fail unreadable(file, index)
-    field = current
-    if line.starts is not none { fields_seen += 1 }
-    is_header = is_header and match fields_seen {
-      1 => current == :id and line.contents.is_empty()
-      2 => current == :translation
-      else => false
-    }
-
-    if current == :translation and not is_header { found.push(on_line(index, line.contents)) }
+    field = line.starts else field else fail unreadable(file, index)
+    header = advance(header, line.starts, line.contents.is_empty())
+    if field == :translation and header == :over { found.push(on_line(index, line.contents)) }
   }
 
   found
+}
+
+// How much of the header has been read. It's also `over` once the catalog is known to have none.
+type Header = not_begun | in_id | in_translation | over
+
+// Moves on by a line that has a string. `starts` is none if that continues the field above it.
+table advance(header: Header, starts: Field?, is_empty: Bool) -> Header {
+  :not_begun      | some(:id)          | true => :in_id
+  :in_id          | none               | true => :in_id
+  :in_id          | some(:translation) | _    => :in_translation
+  :in_translation | none               | _    => :in_translation
+  _               | _                  | _    => :over
 }
 
 fn unreadable(file: Str, index: Int) -> Rejected {
@@ -144,6 +145,17 @@ spec fn fields_in(lines: [Str], count: Int) -> [FieldSeen] {
   last = earlier.last() else return []
   earlier[..earlier.size - 1]
     + [FieldSeen { kind: last.kind, is_empty: last.is_empty and is_empty }]
+}
+
+// How much of the header these fields make up.
+spec fn header_after(fields: [FieldSeen]) -> Header {
+  empty_id = FieldSeen { kind: :id, is_empty: true }
+  match fields {
+    [] => :not_begun
+    [first] if first == empty_id => :in_id
+    [first, second] if first == empty_id and second.kind == :translation => :in_translation
+    else => :over
+  }
 }
 
 // Whether line `at` has a string of a msgstr, other than one that follows an empty first msgid.
