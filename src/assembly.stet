@@ -1,5 +1,5 @@
 // Assembles the letters that the sheets ask for from the parts that they draw.
-import ./drawing { Accent, Drawing, Point, can_stack, is_stack, is_unseen, shows }
+import ./drawing { Accent, Drawing, Point, can_stack, is_stack, is_unseen }
 import ./labels
 import ./problem { Problem, Rejected }
 import ./recipes { Recipe }
@@ -86,18 +86,9 @@ spec fn names_unseen(
 
 pub fn Parts.assemble(self, recipe: Recipe) -> Assembled {
   claim succeeds == @can_make(recipe)
+
+  // However many accents there are, the letter has every pixel of its parts, and no others.
   claim if succeeds { @makes(recipe, result.drawing) }
-
-  // However many accents there are, the base stays where it was, and each accent is there whole.
-  claim if succeeds {
-    every p in @letters[recipe.base].value.ink { result.drawing.ink.has(p) }
-  }
-
-  claim if succeeds {
-    every name in recipe.accents {
-      any target: Point { shows(result.drawing, @accents[name].value, target) }
-    }
-  }
 
   // An accent that can't be seen has a flaw, and no other is said to add no ink.
   claim if succeeds {
@@ -112,18 +103,12 @@ pub fn Parts.assemble(self, recipe: Recipe) -> Assembled {
 
   base = @letters.get(recipe.base) else fail Obstacle.no_base(recipe.base)
   var letter = base.value, flaws = List<Flaw>()
-  spec var targets = List<Point>()
   spec stack = @accents_for(recipe)
   for at, name in recipe.accents {
     invariant is_stack(letter, base.value, stack, at)
     invariant every i in 0..at {
-      drawing.anchor_after(base.value, stack, i, stack[i].anchor) is not none
-    }
-
-    invariant targets.size == at
-    invariant every i in 0..at {
       @accents.has(recipe.accents[i])
-        and shows(letter, @accents[recipe.accents[i]].value, targets[i])
+        and drawing.anchor_after(base.value, stack, i, stack[i].anchor) is not none
     }
 
     invariant names_unseen(flaws, recipe, base.value, stack, at)
@@ -140,7 +125,6 @@ pub fn Parts.assemble(self, recipe: Recipe) -> Assembled {
       flaws.push(:adds_no_ink(name))
     }
 
-    spec targets += [letter.anchors[accent.anchor]]
     letter = built
   }
 

@@ -26,7 +26,7 @@ pub spec fn lands(accent: Accent, cell: Point, target: Point, spot: Point) -> Bo
 }
 
 // Whether the letter has every pixel of the accent, with its pin at `target`.
-pub spec fn shows(letter: Drawing, accent: Accent, target: Point) -> Bool {
+spec fn shows(letter: Drawing, accent: Accent, target: Point) -> Bool {
   every cell in accent.drawing.ink {
     any spot in letter.ink { lands(accent, cell, target, spot) }
   }
@@ -40,6 +40,7 @@ fn Accent.move(self, cell: Point, target: Point) -> Point {
 // Returns none if the letter lacks the accent's anchor. That anchor is used up, and the accent's
 // own anchors replace the letter's, so that a second accent can stack on the first.
 pub fn Drawing.with_accent(self, accent: Accent) -> Drawing? {
+  // These claims are steps for the proof of Parts.assemble, whose rule is `is_stack`.
   claim (result is not none) == @anchors.has(accent.anchor)
   claim if result is some(built) and @anchors.get(accent.anchor) is some(target) {
     (every p in @ink { built.ink.has(p) })

@@ -143,9 +143,8 @@ fn refuse_crowded_digits(glyphs: Map<Char, Placed<Glyph>>, digits: Placed<Pixels
 
 // The characters that don't fit in a line.
 fn Font.too_tall(self) -> List<Char> {
-  claim every character, letter in @glyphs {
-    result.has(character) == any p in letter.value.ink { p.y >= @ascent or p.y < -@descent }
-  }
+  // This is a step for the proof of Font.warnings, whose claims are the rule.
+  claim every character, letter in @glyphs { result.has(character) == @is_too_tall(letter.value) }
 
   @glyphs.keys().filter(character => not @fits(@glyphs[character].value))
 }

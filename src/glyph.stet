@@ -64,14 +64,11 @@ pub spec fn is_picture_of(rows: [Text], top: Int, letter: Glyph) -> Bool {
 // Trims the blank columns and rows from around a drawing. One with no ink, such as the space, keeps
 // the width that it was drawn with.
 pub fn Glyph.new(drawing: Drawing, fixed_advance: Size? = none) -> Glyph {
-  // The ink only moves sideways, and all of it by the same amount.
-  claim result.ink.size == drawing.ink.size
-  claim every i, p in drawing.ink.keys() {
-    result.ink[i].y == p.y and result.ink[i].x - result.ink[0].x == p.x - drawing.ink.keys()[0].x
-  }
-
   claim is_trimmed(result, drawing)
   claim result.fixed_advance == fixed_advance
+
+  // No pixel is listed twice, which `is_trimmed` would allow.
+  claim result.ink.size == drawing.ink.size
 
   drawn = drawing.ink.keys()
   first = drawn.first()

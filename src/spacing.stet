@@ -71,14 +71,10 @@ fn Spacing.max_tuck(self, left: Glyph, right: Glyph) -> Int {
 
 // What to add to `left`'s advance when `right` follows it. It's 0 or negative.
 pub fn Spacing.kerning(self, left: Glyph, right: Glyph) -> Int {
-  claim if leaves_room(left, right) { not touches(left, right, @advance(left) + result) }
-  claim if left.fixed_advance is none { is_clear(left, right, @advance(left) + result, @gap) }
-  claim -@max_tuck(left, right) <= result <= 0
-
-  // One column closer would break the gap or the limit.
-  claim result == -@max_tuck(left, right)
-    or not is_clear(left, right, @advance(left) + result - 1, @gap)
   claim is_closest(self, left, right, result)
+
+  // That's the rule. This is the harm that it has to prevent, said without `may_close_up`.
+  claim if leaves_room(left, right) { not touches(left, right, @advance(left) + result) }
 
   var tuck = @max_tuck(left, right)
   for row, entry in left.outline {
