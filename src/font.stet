@@ -5,7 +5,10 @@ import ./labels
 import ./problem { Problem, Rejected, rejected }
 import ./recipes { Origin }
 import ./sheets { Placed, Setting, Sheets }
-import ./spacing { Gap, Pixels, Spacing, least_advance, leaves_room }
+import ./spacing { Gap, Pixels, Spacing, is_clear, least_advance, leaves_room }
+
+// The characters that the setting `digits` applies to.
+const digit_characters: List<Char> = "0123456789".char_list()
 
 // A line has `ascent` rows above the baseline, and `descent` rows below it. `parts` and `origins`
 // are kept to tell which other letters could be composed, and from what.
@@ -83,7 +86,7 @@ pub fn compile(name: Str, source: Sheets) -> Font {
     invariant every other: Char { glyphs.has(other) == characters[..at].has(other) }
 
     letter = composed.parts.letters[character]
-    fixed_advance = if character is '0'..='9' { digits?.value } else { none }
+    fixed_advance = if digit_characters.has(character) { digits?.value } else { none }
     glyphs[character] = Placed { value: Glyph(letter.value, fixed_advance), place: letter.place }
   }
 
@@ -139,6 +142,25 @@ fn refuse_crowded_digits(glyphs: Map<Char, Placed<Glyph>>, digits: Placed<Pixels
   (digit, next) = tightest else return
   clash = "{digit} would run into the {labels.show(next)} after it"
   fail rejected(digits.place, "digits has to be at least {least}, or {clash}")
+}
+
+// The least advance that keeps every digit clear of a glyph that isn't one of the font's own.
+pub fn Font.digit_clearance(self, outsider: Glyph) -> Int {
+  claim every _, letter in @glyphs {
+    if letter.value.fixed_advance is not none { is_clear(letter.value, outsider, result, 1) }
+  }
+
+  var clearance = 0
+  for at, digit in digit_characters {
+    invariant every earlier in digit_characters[..at] {
+      if @glyphs.get(earlier) is some(done) { is_clear(done.value, outsider, clearance, 1) }
+    }
+
+    letter = @glyphs.get(digit) else continue
+    clearance = max(clearance, least_advance(letter.value, outsider))
+  }
+
+  clearance
 }
 
 // The characters that don't fit in a line.

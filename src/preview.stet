@@ -1,11 +1,11 @@
 // Draws sample sentences in the terminal.
 import printf
-import ./drawing { Drawing, Point }
+import ./boxes
+import ./drawing { Point }
 import ./font { Font }
 import ./glyph { Glyph, has_ink }
 import ./labels
 import ./problem { Problem }
-import ./spacing { is_clear, least_advance, touches }
 
 // With `blocks`, a character holds two rows of pixels, which makes them about square.
 pub type Style = dots | blocks
@@ -30,9 +30,9 @@ pub fn warnings(font_name: Str, source: Font, lines: [Text]) -> List<Problem> {
 // Draws a line below its text. It's broken at spaces, to fit in `max_width`.
 pub fn draw(source: Font, text: Str, max_width: Int, style: Style) -> Text {
   characters = text.char_list()
-  stand_in = empty_box(source.ascent)
-  letters = characters.map(character => source.glyphs.get(character)?.value else stand_in)
-  starts = place(source, characters, letters, stand_in)
+  box = boxes.for_ascent(source.ascent)
+  letters = characters.map(character => source.glyphs.get(character)?.value else box)
+  starts = boxes.positions(source, characters, letters, box)
 
   var shown = ""
   for (from, to) in wrap(characters, letters, starts, max_width) {
@@ -43,77 +43,6 @@ pub fn draw(source: Font, text: Str, max_width: Int, style: Style) -> Text {
   }
 
   shown
-}
-
-// Stands for a character that the font lacks.
-fn empty_box(ascent: Int) -> Glyph {
-  height = min(ascent, 5)
-  var ink = Set<Point>()
-  for y in 0..height {
-    for x in 0..3 {
-      if x != 1 or y == 0 or y == height - 1 { ink.add(Point { x, y }) }
-    }
-  }
-
-  Glyph(Drawing { ink, width: 3 })
-}
-
-const digits: List<Char> = ['0', '1', '2', '3', '4', '5', '6', '7', '8', '9']
-
-// The column at which each letter starts. The font's digits are only known to keep clear of its own
-// letters, so a box moves right if any of them could reach it, and the rest of the line moves too.
-fn place(source: Font, characters: [Char], letters: [Glyph], stand_in: Glyph) -> List<Int> {
-  proved require letters.size == characters.size and stand_in.fixed_advance is none
-  proved require every i, character in characters {
-    letters[i] == (source.glyphs.get(character)?.value else stand_in)
-  }
-
-  // No two letters or boxes touch, whether they're neighbors or not.
-  claim result.size == letters.size
-  claim every j in 0..letters.size {
-    every i in 0..j { not touches(letters[i], letters[j], result[j] - result[i]) }
-  }
-
-  // A line with no box is spaced as a game would space it.
-  claim if every character in characters { source.glyphs.has(character) } {
-    result == source.spacing.positions(letters)
-  }
-
-  var reach = 0
-  for at, digit in digits {
-    invariant every earlier in digits[..at] {
-      if source.glyphs.get(earlier) is some(done) { is_clear(done.value, stand_in, reach, 1) }
-    }
-
-    letter = source.glyphs.get(digit) else continue
-    reach = max(reach, least_advance(letter.value, stand_in))
-  }
-
-  prove every letter in letters {
-    if letter.fixed_advance is not none { is_clear(letter, stand_in, reach, 1) }
-  }
-
-  pens = source.spacing.positions(letters)
-  var starts = List<Int>(), shift = 0, earliest_box = 0
-  for at, start in pens {
-    invariant every i in 0..at {
-      starts[i] <= pens[i] + shift
-        and if letters[i].fixed_advance is not none { starts[i] + reach <= earliest_box }
-    }
-
-    invariant every j in 0..at {
-      every i in 0..j { is_clear(letters[i], letters[j], starts[j] - starts[i], 1) }
-    }
-
-    if start + shift < earliest_box and not source.glyphs.has(characters[at]) {
-      shift = earliest_box - start
-    }
-
-    starts.push(start + shift)
-    if letters[at].fixed_advance is not none { earliest_box = start + shift + reach }
-  }
-
-  starts
 }
 
 // Returns each line's range. The space at a break is in neither line, and a word that's too wide
