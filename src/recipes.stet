@@ -71,13 +71,18 @@ fn with_marks(letter: Char, marks: [Char]) -> Text {
 // does Å. NFC leaves the others in parts, as it does the Hebrew U+FB49.
 const letters_outside_nfc: Map<Text, List<Char>> = find_letters_outside_nfc()
 
+// NFKC changes any character that NFC does, so just those with this property are searched. They're
+// about one code in a hundred.
 fn find_letters_outside_nfc() -> Map<Text, List<Char>> {
+  ranges = unicode.property_ranges("Changes_When_NFKC_Casefolded") else panic("Unicode defines it")
   var found = Map<Text, List<Char>>()
-  for code in 0..0x110000 {
-    letter = Char.of(u32(code)) else continue
-    parts = unicode.nfd("{letter}")
-    if parts.char_count() > 1 and unicode.nfc(parts) != "{letter}" {
-      found.get_or_insert(parts, []).push(letter)
+  for range in ranges.chunks(2) {
+    for code in range[0]..=range[1] {
+      letter = Char.of(u32(code)) else continue
+      parts = unicode.nfd("{letter}")
+      if parts.char_count() > 1 and unicode.nfc(parts) != "{letter}" {
+        found.get_or_insert(parts, []).push(letter)
+      }
     }
   }
 

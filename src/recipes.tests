@@ -46,6 +46,19 @@ fn accented_letters() -> List<Char> {
   letters
 }
 
+test "the table of letters outside NFC has just what a search of every code finds" {
+  var expected = Map<Text, List<Char>>()
+  for code in 0..0x110000 {
+    letter = Char.of(u32(code)) else continue
+    parts = unicode.nfd("{letter}")
+    if parts.char_count() > 1 and unicode.nfc("{letter}") != "{letter}" {
+      expected.get_or_insert(parts, []).push(letter)
+    }
+  }
+
+  expect letters_outside_nfc == expected
+}
+
 test "every letter that one more accent would complete is used as the base" {
   for base in accented_letters() {
     for code in 0x300..0x370 {
