@@ -141,7 +141,7 @@ fn show_preview(font_path: Path, given: [Text], options: Preview) -> Bool {
 
   style: preview.Style = if options.blocks { :blocks } else { :dots }
   lines = preview.lines_of(sentences)
-  io.with_stdout(add => for line in lines { add(preview.draw(font, line, options.width, style)) })
+  io.with_stdout(add => preview.write(font, lines, options.width, style, add))
 
   warnings = font.warnings() + preview.warnings("{font_path}", font, lines)
   report(warnings)

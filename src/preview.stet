@@ -19,7 +19,9 @@ pub fn lines_of(sentences: [Text]) -> List<Text> {
 pub fn warnings(font_name: Str, source: Font, lines: [Text]) -> List<Problem> {
   var lacking = Set<Char>()
   for line in lines {
-    lacking.extend(line.char_list().filter(character => not source.glyphs.has(character)))
+    for character in line.chars {
+      if not source.glyphs.has(character) { lacking.add(character) }
+    }
   }
 
   lacking.map(character => {
@@ -27,10 +29,16 @@ pub fn warnings(font_name: Str, source: Font, lines: [Text]) -> List<Problem> {
   })
 }
 
-// Draws a line below its text. It's broken at spaces, to fit in `max_width`.
-pub fn draw(source: Font, text: Str, max_width: Int, style: Style) -> Text {
-  characters = text.char_list()
+pub fn write<E>(source: Font, lines: [Text], max_width: Int, style: Style, add: fn([u8]) fails E) {
   box = boxes.for_ascent(source.ascent)
+  for line in lines { add(draw_wrapped(source, box, line, max_width, style)) }
+}
+
+// Breaks the text at spaces to fit in `max_width`, and draws each part below its caption.
+fn draw_wrapped(source: Font, box: Glyph, text: Str, max_width: Int, style: Style) -> Text {
+  proved require box.fixed_advance is none
+
+  characters = text.char_list()
   letters = characters.map(character => source.glyphs.get(character)?.value else box)
   starts = boxes.positions(source, characters, letters, box)
 
