@@ -1,47 +1,108 @@
 # pixelfont
 
-Compiles text sheets of letters, drawn in dots and hashes, into a pixel font. It assembles accented
-letters, spaces each pair by its shapes, exports an atlas for game engines, previews sentences, and
-lists what translations still lack.
+pixelfont turns letters that are drawn in dots and hashes into a pixel font that a game can load.
+It's for a studio that needs more languages in a tiny font. An artist draws each plain letter and
+each accent once, in text files called sheets. The program assembles the accented letters, works out
+how closely each pair of letters can sit, and lists the characters that the game's translations
+still lack.
 
-Build it with `stet build`, which writes tmp/main. A font is one sheet, or a folder of .sheet files,
-whose endings may be in any case.
+## From a sheet to a game
+Run `stet build` in this folder, which writes the program to tmp/main. The commands below run from
+here too.
 
-    tmp/main build example/font -o tmp/font.json
-    tmp/main export example/font -o tmp/fonts
-    tmp/main preview example/font --blocks
-    tmp/main preview example/font --width 60 "Twój miecz jest tępy."
-    tmp/main missing example/font example/translations/*
+**1. Draw a sheet.** This one has four characters, side by side, and `<` follows the row that stands
+on the baseline. It asks for é, which is made by putting the acute's `+` on the `t` above the e.
 
-It exits with 0 if all is well, and with 2 if it couldn't do the job. It exits with 1 if it did the
-job but has something to report: a letter that's too tall, an accent that overlaps other ink or
-adds none, or a missing character.
+```console
+$ cat example/tiny.sheet
+// A line has 6 rows above the baseline, and 1 below it.
+ascent 6
+descent 1
+
+letters T   e   p   .
+        ### ... ... .
+        .#. .t. ... .
+        .#. ### ##. .
+        .#. ##. #.# .
+        .#. .## ##. # <
+        ... ... #.. .
+
+accents top acute
+            .#
+            #.
+            +.
+
+compose é
+```
+
+**2. Preview it.** The é has been assembled, and is tucked in under the arm of the T.
+
+```console
+$ tmp/main preview example/tiny.sheet Tépe.
+Tépe.
+.....#..........
+###.#...........
+.#..............
+.#.###.##..###..
+.#.##..#.#.##...
+.#..##.##...##.# <
+.......#........
+
+```
+
+**3. Export it for a game engine.** This writes a BMFont, which is a common format for pixel fonts.
+The .png has the pictures, and the .fnt has each one's place and spacing.
+
+```console
+$ tmp/main export example/tiny.sheet -o tmp/fonts
+$ ls -1 tmp/fonts
+font.fnt
+font_0.png
+```
+
+If your game draws its own text, `build` describes the same font in JSON. Add `-o FILE` to save it.
+
+```console
+$ tmp/main build example/tiny.sheet
+{"line_height":7,"ascent":6,"descent":1,"glyphs":[
+{"char":".","code":46,"advance":2,"top":1,"rows":["#"],"kerning":{"T":-1}},
+{"char":"T","code":84,"advance":4,"top":5,"rows":["###",".#.",".#.",".#.",".#."],"kerning":{".":-1,"e":-1,"p":-1,"é":-1}},
+{"char":"e","code":101,"advance":4,"top":3,"rows":["###","##.",".##"],"kerning":{"T":-1}},
+{"char":"p","code":112,"advance":4,"top":3,"rows":["##.","#.#","##.","#.."],"kerning":{"T":-1}},
+{"char":"é","code":233,"advance":4,"top":6,"rows":["..#",".#.","...","###","##.",".##"],"kerning":{}}
+]}
+```
+
+**4. Check the translations.** example/font is a larger font, in a folder of two sheets. For each
+character that it lacks, `missing` says where that's first used and how to add it.
+
+```console
+$ tmp/main missing example/font example/translations/*
+example/translations/cs.json: 2 characters are missing
+  U+016F  ů  1 use  hints[0]  to compose it, it needs the accent ring
+  U+20AC  €  1 use  hints[1]  draw it
+example/translations/it.txt: 2 characters are missing
+  U+00EC  ì  1 use  line 1  compose ì
+  U+00F2  ò  1 use  line 1  compose ò
+example/translations/pl.po: nothing is missing
+```
+
+## Commands
+| Command | What it does |
+|-|-|
+| `preview FONT [SENTENCE…]` | It draws the sentences, or else the font's samples. `--blocks` draws solid pixels, and `--width N` breaks lines at N pixels, or at 80 by default. |
+| `export FONT` | It writes a BMFont. See "Exporting for a game engine". |
+| `build FONT` | It prints the font description, or saves it with `-o FILE`. |
+| `missing FONT FILE…` | It lists the characters that the files use and the font lacks. |
+
+FONT is one sheet, or a folder of .sheet files, whose endings may be in any case.
+
+The program exits with 0 if all is well, and with 2 if it couldn't do the job. It exits with 1 if it
+did the job but has something to report: a letter that's too tall, an accent that overlaps other ink
+or adds none, or a missing character.
 
 ## Sheets
-
-    // A line has 6 rows above the baseline, and 1 below it.
-    ascent 6
-    descent 1
-
-    letters T   e   ı l   p   space
-            ### ... . .#. ... ..
-            .#. .t. t .#. ... ..
-            .#. ### # .M. ##. ..
-            .#. ##. # .#. #.# ..
-            .#. .## # .#. ##. .. <
-            ... ... . ... #.. ..
-
-    accents top acute diaeresis
-                .#    ...
-                #.    #.#
-                +.    .+.
-
-    accents middle stroke
-                   #*#
-
-    compose é ë í ï
-    compose ł = l + stroke
-    sample Tépł ïë
+A sheet is made of these statements, and of comments, which are lines that start with `//`.
 
 | Statement | Meaning |
 |-|-|
@@ -60,7 +121,17 @@ A strip ends at a blank line or the next statement. Blank edges are trimmed from
 **Anchors.** In place of a dot, write `t` (top), `b` (bottom), `l` (left), `r` (right), `m` (middle)
 or `o` (ogonek). In place of a hash, write the capital. Each accent has one pin, which is `+` in
 place of a dot or `*` in place of a hash, and it's moved until the pin lies on the letter's anchor.
-To stack accents, as in ế, give the first an anchor of its own.
+To stack accents, as in ế, give the first an anchor of its own. Here a stroke crosses an l:
+
+    letters l
+            .#.
+            .M.
+            .#. <
+
+    accents middle stroke
+                   #*#
+
+    compose ł = l + stroke
 
 **Accents' names.** Unicode's recipes use grave, acute, circumflex, tilde, macron, breve, dot_above,
 diaeresis, hook_above, ring, double_acute, caron, horn, dot_below, comma_below, cedilla and ogonek,
@@ -89,20 +160,16 @@ that's a mistake in the sheet, and its message gives the least N that would do. 
 widest digit is always enough, and the widest digit plus the gap keeps the whole gap.
 
 ## The font description
-It's JSON, with `line_height`, `ascent`, `descent` and a list of `glyphs` like this one:
-
-    {"char":"T","code":84,"advance":4,"top":5,"rows":["###",".#.",".#.",".#.",".#."],
-     "kerning":{"e":-1,"p":-1,"é":-1,"ı":-1,"ł":-1}}
+The description is JSON, with `line_height`, `ascent`, `descent` and a list of `glyphs`, as in
+step 3 above.
 
 To draw a glyph, put the top left corner of `rows` at the pen, `top` pixels above the baseline. Then
 move the pen right by `advance`, plus the next character's entry in `kerning` if it has one.
 
 ## Exporting for a game engine
-    tmp/main export example/font -o tmp/fonts --name ui --size 256
-
-This writes a BMFont: ui.fnt, in the text form, and its pages ui_0.png, ui_1.png and so on. Load the
-.fnt in your engine, with the pages beside it and smoothing off. It has the advances and pairs of
-`build`, and a tall letter is reported and exported whole.
+`export` writes NAME.fnt, in BMFont's text form, and its pages NAME_0.png, NAME_1.png and so on.
+Load the .fnt in your engine, with the pages beside it and smoothing off. It has the advances and
+pairs of `build`, and a tall letter is reported and exported whole.
 
 A font's own glyph for a tab or a line break is exported like any other, though `preview` draws a
 space for a tab and starts a new line at a break. So an engine need only match the preview on lines
