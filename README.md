@@ -146,9 +146,10 @@ the base whatever its code, such as the Hebrew U+FB49 or an Å at U+212B. If one
 good at two codes, the lower is used.
 
 ## Spacing
-A letter's advance is its width plus the gap. Each pair is then closed up as far as it can be while
-the gap is kept in every row, and between rows that are next to each other. It's closed up by at most
-half of either letter's advance, and a space isn't closed up at all.
+A letter's advance is the width of its ink plus the gap. One with no ink, such as a space, keeps the
+width that it was drawn with, plus the gap. Each pair is then closed up as far as it can be while
+the gap is kept in every row, and between rows that are next to each other. It's closed up by at
+most half of either letter's advance, and a space isn't closed up at all.
 
 With `digits N`, each of the characters 0 to 9 that the font has gets an advance of N in place of its
 width plus the gap, and no pair with a digit on either side is closed up. A digit's picture still
@@ -231,30 +232,72 @@ may be in either case. Anything else counts as it's written, including a broken 
 names no character. So `&nbsp;` isn't checked as U+00A0, and nor is an escaped € in a .yaml or an
 .html file checked as €.
 
-## What's proved, and what's tested
-The proofs start from what was read. These jobs are only tested, and the rules below rely on them:
-- Loading the whole text of a sheet or a translation.
-- Finding a folder's sheets, and reading their settings, drawings, recipes and line numbers. It's
-  proved that no sheet that's found is skipped.
-- Spelling a character's name or code in a message.
+## Speed
+Every pair of letters is measured, even with `tuck 0`, so ten times the letters take about a hundred
+times as long. `export` measures each pair twice. `preview` measures only the pairs that it draws,
+so it takes under a second for any of these fonts.
 
-**The font description.** Proved, down to the bytes of the JSON:
-- It has the sheets' ascent and descent, and one entry for each letter that's drawn or composed.
+| Font | `build` | `export` |
+|-|-|-|
+| 2,000 letters of 7 by 7 pixels | under a second | under a second |
+| 20,000 letters of 7 by 7 | about 12 seconds | about 25 seconds |
+| 31,000 letters of 16 by 16 | about a minute | about two minutes |
+
+## What's proved, and what's only tested
+A rule that's proved holds for every input, and `stet prove` checks the proof. One that's only
+tested has been tried on examples and on random inputs, which `stet test --scripts` runs. In short,
+these four things are proved, and the sections below say just how far each proof goes.
+- Letters that a game draws from the font description never touch, even diagonally.
+- An assembled letter has every pixel of its base and its accents.
+- A letter that's too tall is reported, and the description has all of it.
+- `missing` finds every character that the font lacks in the text that it has read.
+
+The proofs start from what was read, so they all rely on some jobs that are only tested. Those are
+loading a file's text, finding a folder's sheets, reading a sheet's statements and their line
+numbers, and spelling a character's name or code in a message. It's proved that no sheet that's
+found is skipped.
+
+### The font description
+These rules are proved, down to the bytes of the JSON.
+- The description has the sheets' ascent and descent, and one entry for each letter that's drawn or
+  composed.
 - An entry's `rows` and `top` give just that letter's pixels, at their height above the baseline.
-  Its `advance` is the width of its ink plus the gap, or for a space its drawn width plus the gap.
-  With `digits N`, it's N for 0 to 9, and is unchanged for every other character.
-- Every pair is closed up as far as "Spacing" above allows, and no further. `kerning` has each pair
-  that's closed up, and no other.
+- Its `advance` is the one that "Spacing" gives, with or without `digits`.
+- Every pair is closed up as far as "Spacing" allows, and no further. `kerning` has each pair that's
+  closed up, and no other.
 - A game that draws as described above never makes two letters of a line touch, even diagonally,
   whether they're neighbors or not.
-- With `digits`, swapping any of the font's digits for others moves no character of that game's line.
-- `digits N` is refused as too small if a digit would run into one of the font's letters, and
-  only then.
+- With `digits`, swapping any of the font's digits for others moves no character of that line.
+- `digits N` is refused as too small if a digit would run into one of the font's letters, and only
+  then.
 
-The names of an entry's fields, that `rows` has no blank row at the top or bottom, and the N that a
-refusal suggests are only tested.
+It's only tested that the fields have the right names, that `rows` has no blank row at the top or
+bottom, and that a refusal suggests the right N.
 
-**The atlas.** Proved:
+### Accents
+These rules are proved.
+- A composed letter has just the pixels of its base and its accents, however many are stacked. Each
+  accent's pin is on its anchor, and its own anchors move with it.
+- A sheet's own recipe is the one that's followed, and a drawn letter is never replaced.
+- A recipe that's tried is refused only if its base, an accent or an anchor isn't there.
+- An accent that adds no pixel to the letter so far gets a warning, with its name, its letter and
+  its place. When `build`, `export` or `preview` does its job, it prints that and exits with 1.
+
+It's only tested that Unicode's recipe and its base are chosen rightly, that each recipe is tried
+once its base is ready, and that a font with no mistakes is accepted. Finding overlaps, choosing
+between the two warnings and giving a sound accent none are only tested too.
+
+### Tall letters
+These rules are proved.
+- The letters that are found to be too tall are just those with ink above or below the line.
+- When `build`, `export` or `preview` does its job, it prints a warning that names each of them, and
+  exits with 1 if there are any.
+- The warning for a drawn letter gives that letter's place.
+
+The place for a composed letter, and the number of rows in a warning, are only tested.
+
+### The atlas
+These rules are proved.
 - No two pictures on a page touch, even diagonally, and none touches the edge. A page has the ink of
   its pictures, and no other.
 - Every glyph with ink gets a spot. Packing is refused only if a glyph is too large for a page.
@@ -263,67 +306,52 @@ refusal suggests are only tested.
 - The pairs that are found for a letter are just those that can be closed up, each as far as
   "Spacing" allows.
 
-Writing every glyph and pair into the .fnt is only tested, as are the order of packing, sharing
-spots, the default size and encoding the PNGs. Matching the preview is only tested too: a small
-engine loads random fonts from the exported files and draws lines from them. A script reads pages
-with Python's zlib.
+Writing every glyph and pair into the .fnt is only tested, as are the order of packing, the sharing
+of spots, the default size and the encoding of the PNGs. It's also only tested that an engine draws
+what the preview shows.
 
-**Accents.** Proved:
-- A composed letter has just the pixels of its base and its accents, however many are stacked. Each
-  accent's pin is on its anchor, and its own anchors move with it.
-- A sheet's own recipe is the one that's followed, and a drawn letter is never replaced.
-- A recipe that's tried is refused only if its base, an accent or an anchor isn't there.
-- An accent that adds no pixel to the letter so far gets a warning, with its name, its letter and
-  its place. When `build`, `export` or `preview` does its job, it prints that and exits with 1.
+### Previews
+These rules are proved.
+- The positions of letters and boxes keep them apart.
+- A line with no box is spaced as it is in a game.
+- Painting a line onto its grid loses no pixel. That the grid is large enough is checked on every
+  call.
 
-Only tested:
-- Choosing Unicode's recipe and its base.
-- Trying each recipe once its base is ready, and accepting a font that has no mistakes.
-- Finding overlaps, choosing between "overlaps other ink" and "adds no ink", and giving a sound accent
-  no warning.
+Painting the right letters at those positions, breaking lines and printing the grid are only tested.
+So is holding a line with a box still when a digit is swapped.
 
-**Tall letters.** It's proved that the letters found to be too tall are just those with ink above or
-below the line. When `build`, `export` or `preview` does its job, it's proved to print a warning
-with the name of each, and to exit with 1 if there are any. The warning's place is proved for a drawn
-letter, but only tested for a composed one. Its number of rows is only tested.
-
-**Previews.** It's proved that the positions of letters and boxes keep them apart, that a line with
-no box is spaced as in a game, and that painting a line onto its grid loses no pixel. That the grid
-is large enough is checked on every call. The rest is only tested: painting the right letters at
-those positions, holding a line with a box still when a digit is swapped, breaking lines and
-printing the grid.
-
-**Missing characters.** Proved:
-- The text of a plain file is all its lines, and that of a JSON file is all its strings but the
-  keys. JSON that has comments or trailing commas is only tested.
-- The text of a PO file is the strings of its `msgstr`s, apart from the header's. The file is refused
-  if a line can't be read, and otherwise only if a string comes before the first keyword. Telling a
-  comment from a string, and splitting one line into its keyword and its unescaped string, are only
-  tested.
-- The characters found to be missing are just those in that text that have no glyph, apart from tabs
-  and line breaks. Each gets a row with its count and the first place that it's used.
+### Missing characters
+These rules are proved.
+- The text of a plain file is all its lines, and that of a JSON file with no comments or trailing
+  commas is all its strings but the keys.
+- The text of a PO file is the strings of its `msgstr`s, apart from the header's. The file is
+  refused if a line can't be read, and otherwise only if a string comes before the first keyword.
+- The characters that are found to be missing are just those in that text that have no glyph, apart
+  from tabs and line breaks. Each gets a row with its count and the first place that it's used.
 - `missing` checks every file's text against the font, and exits with 0 only if nothing is missing.
 
-Choosing a format by the file's name, reading .properties and .xml files, the path that names a JSON
-string, the place of a syntax error, the advice, and laying out and printing the rows are only tested.
+Choosing a format by the file's name is only tested. So is reading a .properties file, an .xml file,
+JSON that has comments or trailing commas, or a single line of a PO file. The path that names a JSON
+string, the place of a syntax error, the advice and the printing of the rows are only tested too.
 
-**Files.** Proved:
+### Files
+These rules are proved.
 - A file is written only after the whole font has compiled, and that file has been found not to be
   one of its sheets.
 - An export saves or removes only its .fnt and its pages. It removes the .fnt before it saves any
   page, and saves the new .fnt only after every page.
 
-Only tested:
-- Other fonts' sheets are safe too, through any chain of links.
+These are only tested.
+- Other fonts' sheets are safe too, within the limits under "Links".
 - A link that leaves its folder is refused.
 - The path that an export checks for a sheet is the one that it writes.
 - A build or an export that does its job saves its files whole.
 - After a kill, a power cut or a failing disk, the description is the old one or the new one, and no
   .fnt has the wrong pages. Nor does a .fnt get the wrong pages when two exports run at once.
 
-Generated tests run the real commands on random fonts, with any widths, settings and stacks of
-accents, and compare the description, the warnings and the preview with a slow model. Others read
-random JSON, PO, .properties, .xml and plain files, and check each string and place.
-
-Every pair is measured, even with `tuck 0`, so 2,000 letters build in under a second, and 20,000 in
-about half a minute. `export` measures each pair twice, so it takes about twice as long.
+### How it's tested
+The tests in src/commands run the real commands on a simulated machine. Some make random fonts, and
+compare the description, the warnings and the preview with a slow model. A small engine loads those
+fonts from the exported files, and draws lines from them. The tests beside each module include
+random translations in every format. The scripts in test/ run the built program on real links, on
+large inputs and on the example above, and read its pages with Python's zlib.
