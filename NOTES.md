@@ -73,6 +73,8 @@
 - JSON may have comments and repeated keys, and may nest 100 deep. A slash that starts no whole
   comment is a syntax error. Its place is a line and a column, or on the first line a byte, counted
   from 0 after any byte-order mark.
+- Half of a surrogate pair in a JSON string counts as U+FFFD.
+- A build or an export that's killed may leave a temporary file, which the next one removes.
 - In a .properties or .xml file, an escape names no character if it's half of a surrogate pair or is
   above U+10FFFF. Only .properties files have pairs. The u of `\u` and the x of `&#x` are lowercase.
 - A PO file's header is left out, and only the first entry can be the header. No msgid is checked,

@@ -229,8 +229,12 @@ A file's ending, in any case, says how it's read.
 
 A .properties or .xml file is read from left to right, once, so `&amp;#x416;` isn't Ж. Hex digits
 may be in either case. Anything else counts as it's written, including a broken escape and one that
-names no character. So `&nbsp;` isn't checked as U+00A0, and nor is an escaped € in a .yaml or an
-.html file checked as €.
+names no character.
+
+So `missing` can pass text that the font can't draw. It doesn't read `&nbsp;` as U+00A0, or `\u20ac`
+in an Android strings.xml as €. It reads no escapes at all in a .yaml, .html, .xlf, .resx or .strings
+file, or in JSON that's piped to /dev/stdin. It can also list a character that no player sees, such
+as one that's only in an .arb file's `description`.
 
 ## Speed
 Every pair of letters is measured, even with `tuck 0`, so ten times the letters take about a hundred
@@ -242,6 +246,9 @@ so it takes under a second for any of these fonts.
 | 2,000 letters of 7 by 7 pixels | under a second | under a second |
 | 20,000 letters of 7 by 7 | about 12 seconds | about 25 seconds |
 | 31,000 letters of 16 by 16 | about a minute | about two minutes |
+
+`export` also checks each page against each sheet. A folder of 3,000 sheets exports in about a second
+with a few pages, but takes most of a minute with a page for each letter.
 
 ## What's proved, and what's only tested
 A rule that's proved holds for every input, and `stet prove` checks the proof. One that's only
