@@ -142,8 +142,9 @@ its parts, as with ď or ģ.
 **Letters with several accents** start from the most complete letter in the font. Among equally
 complete ones, a drawn one comes first, and then one with your own recipe. So if you draw ê and
 compose ẹ, ệ is your ê with a dot below, and that ê needs a bottom anchor. An accented letter can be
-the base whatever its code, such as the Hebrew U+FB49 or an Å at U+212B. If one letter is equally
-good at two codes, the lower is used.
+the base whatever its code, such as the Hebrew U+FB49 or an Å at U+212B. A tie that's left goes by
+Unicode's order of accents, which puts ẹ before ê, and then to the lowest code. The advice from
+`missing` follows the same choice.
 
 ## Spacing
 A letter's advance is the width of its ink plus the gap. One with no ink, such as a space, keeps the
@@ -193,9 +194,10 @@ all other files alone, even spare pages from a larger export. If it fails or is 
 doesn't cover a .fnt under another name that uses the same pages.
 
 ## Links
-`build -o` follows a link, and `export` replaces one. Either is refused, and changes nothing, if the
-link leads to one of the font's sheets, or if a name in its chain of links ends in .sheet, in any
-case.
+`build -o` follows a link. `export` replaces one, and leaves what it led to alone. Either is refused,
+and changes nothing, if a file that it would write is one of the font's sheets or leads to one. The
+same goes if the file's name, or any name in its chain of links, ends in .sheet, in any case. The
+message says that `--out`, or "an exported file", can't be a sheet.
 
 A link in a font's folder, or in the place of a .fnt or a page, has to stay in that folder. Otherwise
 it's refused, as in `g/latin.sheet: this link leaves its folder`. If only following a link shows that
