@@ -38,9 +38,9 @@ These are the ones that neither SPEC.md nor README.md gives.
   the chosen one lacks the anchor or can't be composed. So adding a letter, even on the advice of
   `missing`, can change another's base and get the font refused.
 - `compose` copies a whole letter to its duplicate code, as from Å to U+212B, but never from one.
-- An accent on the middle anchor may overlap other ink with no warning. An accent is said to add no
-  ink if it doesn't get that warning, and adds no pixel to the letter as assembled so far. With
-  either warning the letter is still written, and the place is that of its `compose`.
+- An accent that overlaps other ink is reported, unless it goes on the middle anchor. One that
+  doesn't get that warning, and adds no pixel to the letter as assembled so far, is reported as
+  adding no ink. Either way the letter is still written, and the warning is at its `compose`.
 
 ### Height and spacing
 - A letter is too tall even if it would fit when moved up or down. `missing` doesn't report it.

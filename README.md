@@ -152,10 +152,10 @@ width that it was drawn with, plus the gap. Each pair is then closed up as far a
 the gap is kept in every row, and between rows that are next to each other. It's closed up by at
 most half of either letter's advance, and a space isn't closed up at all.
 
-With `digits N`, each of the characters 0 to 9 that the font has gets an advance of N in place of its
-width plus the gap, and no pair with a digit on either side is closed up. A digit's picture still
-starts at the pen, so any spare room is on its right. `preview` measures a line to the right edge of
-its last letter, without that room.
+With `digits N`, each of the characters 0 to 9 that the font has gets an advance of N in place of
+its width plus the gap, and no pair with a digit on either side is closed up. A digit's picture
+still starts at the pen, so any spare room is on its right. `preview` measures a line to the right
+edge of its last letter, without that room.
 
 Letters still never touch. If N is so small that a digit would run into one of the font's letters,
 that's a mistake in the sheet, and its message gives the least N that would do. One more than the
@@ -194,15 +194,15 @@ all other files alone, even spare pages from a larger export. If it fails or is 
 doesn't cover a .fnt under another name that uses the same pages.
 
 ## Links
-`build -o` follows a link. `export` replaces one, and leaves what it led to alone. Either is refused,
-and changes nothing, if a file that it would write is one of the font's sheets or leads to one. The
-same goes if the file's name, or any name in its chain of links, ends in .sheet, in any case. The
-message says that `--out`, or "an exported file", can't be a sheet.
+`build -o` follows a link. `export` replaces one, and leaves what it led to alone. Either is
+refused, and changes nothing, if a file that it would write is one of the font's sheets or leads to
+one. The same goes if the file's name, or any name in its chain of links, ends in .sheet, in any
+case. The message says that `--out`, or "an exported file", can't be a sheet.
 
-A link in a font's folder, or in the place of a .fnt or a page, has to stay in that folder. Otherwise
-it's refused, as in `g/latin.sheet: this link leaves its folder`. If only following a link shows that
-it leaves, as with some absolute ones, a paragraph about package.stet comes before that line. You can
-ignore it.
+A link in a font's folder, or in the place of a .fnt or a page, has to stay in that folder.
+Otherwise it's refused, as in `g/latin.sheet: this link leaves its folder`. If only following a link
+shows that it leaves, as with some absolute ones, a paragraph about package.stet comes before that
+line. You can ignore it.
 
 The program may look only at the files and folders on its command line, which sets two limits.
 - **A name in a chain can be hidden.** That happens if `build -o` goes by two or more links, or by
@@ -234,9 +234,9 @@ may be in either case. Anything else counts as it's written, including a broken 
 names no character.
 
 So `missing` can pass text that the font can't draw. It doesn't read `&nbsp;` as U+00A0, or `\u20ac`
-in an Android strings.xml as €. It reads no escapes at all in a .yaml, .html, .xlf, .resx or .strings
-file, or in JSON that's piped to /dev/stdin. It can also list a character that no player sees, such
-as one that's only in an .arb file's `description`.
+in an Android strings.xml as €. It reads no escapes at all in a .yaml, .html, .xlf, .resx or
+.strings file, or in JSON that's piped to /dev/stdin. It can also list a character that no player
+sees, such as one that's only in an .arb file's `description`.
 
 ## Speed
 Every pair of letters is measured, even with `tuck 0`, so ten times the letters take about a hundred
@@ -249,14 +249,14 @@ so it takes under a second for any of these fonts.
 | 20,000 letters of 7 by 7 | about 12 seconds | about 25 seconds |
 | 31,000 letters of 16 by 16 | about a minute | about two minutes |
 
-`export` also checks each page against each sheet. A folder of 3,000 sheets exports in about a second
-with a few pages, but takes most of a minute with a page for each letter.
+`export` also checks each page against each sheet. A folder of 3,000 sheets exports in about a
+second with a few pages, but takes most of a minute with a page for each letter.
 
 ## What's proved, and what's only tested
 A rule that's proved holds for every input, and `stet prove` checks the proof. One that's only
 tested has been tried on examples and on random inputs, which `stet test --scripts` runs. In short,
 these four things are proved, and the sections below say just how far each proof goes.
-- Letters that a game draws from the font description never touch, even diagonally.
+- The letters of a line that a game draws from the font description never touch, even diagonally.
 - An assembled letter has every pixel of its base and its accents.
 - A letter that's too tall is reported, and the description has all of it.
 - `missing` finds every character that the font lacks in the text that it has read.

@@ -64,7 +64,7 @@ test "each glyph that's too large is reported, even if it shares its picture" {
 type Side = Int where 1 <= it <= 6
 type SmallPage = Int where 8 <= it <= 20
 
-// The ticket's rules, in three passes: sort the boxes, break them into rows, and stack the rows.
+// README.md's rules, in three passes: sort the boxes, break them into rows, and stack the rows.
 fn slow_corners(boxes: [(Int, Int)], size: Int) -> List<(Int, Int, Int)> {
   var rows = List<List<(Int, Int)>>()
   for height in reverse 1..=6 {
